@@ -1,0 +1,30 @@
+// Helpers for the tests that run the real server beside an empty database, on a simulated network
+// and clock.
+import json
+import keys { FakeKeys }
+import server/db { Schema }
+import server/scenarios { Reply, TestClient, anonymous, as_user }
+import server/test_db
+import ./database
+import ./main
+
+// The test database accepts any client, so its password is empty.
+pub fn database_keys() -> FakeKeys { FakeKeys.with_keys([("DATABASE_URL", "".bytes)]) }
+
+pub fn with_server(scene: fn()) {
+  environment = ["ADMIN_NAME=admin", "ADMIN_PASSWORD=admin's password"]
+  test_db.run(main.main, database.Migrations.steps, settings: environment, scene)
+}
+
+pub fn credentials(name: Str) -> Text {
+  json.object().put("name", name).put("password", "{name}'s password").finish()
+}
+
+pub fn log_in(name: Str) -> TestClient {
+  as_user(name).with_login(anonymous().post("/login", credentials(name)))
+}
+
+pub fn add_technician(admin: TestClient, name: Str) -> TestClient {
+  expect admin.post("/technicians", credentials(name)).status() == 201
+  log_in(name)
+}
