@@ -4,7 +4,7 @@
 // keeping the later of two reports, and that gives the same result in either order.
 import ./messages { Declaration, Generation, Name, Notification, Outcome, Port, Reset, Sequence }
 
-pub data Topology { hubs: Map<Name, Hub> = Map() }
+pub data Topology { hubs: Map<Name, Hub> = Map(), sightings: Map<Name, Sighting> = Map() }
 
 pub data Hub {
   // This is none until the hub is declared, since its notifications may overtake that.
@@ -24,6 +24,16 @@ fn Report.is_later_than(self, other: Report) -> Bool {
   device > (other.device else return true)
 }
 
+// The latest report that named a device. It's kept after the device has left that port, so that an
+// earlier report of another port can't bring the device back.
+pub data Sighting { hub: Name, port: Port, sequence: Sequence }
+
+fn Sighting.is_later_than(self, other: Sighting) -> Bool {
+  if @sequence != other.sequence { return @sequence > other.sequence }
+  if @hub != other.hub { return @hub > other.hub }
+  @port > other.port
+}
+
 pub fn Topology.generation_of(self, hub: Str) -> Generation { @hubs.get(hub)?.generation else 0 }
 
 pub fn Topology.report_on(self, hub: Str, port: Port) -> Report? {
@@ -41,6 +51,7 @@ pub fn Topology.reset(edit self, reset: Reset) -> Outcome {
   if reset.generation < current { return :stale }
   if reset.generation == current { return :superseded }
 
+  @sightings.retain((_, sighting) => sighting.hub != reset.hub)
   edit hub = @hubs.get_or_insert(reset.hub, Hub {})
   hub.generation = reset.generation
   hub.reports.clear()
@@ -52,6 +63,9 @@ pub fn Topology.notify(edit self, notification: Notification) -> Outcome {
 
   // A notification can overtake the news of its hub's reset, and then it's that news too.
   _ = @reset(Reset { hub: notification.hub, generation: notification.parent_generation })
+
+  // Even if the port has changed since, this shows that the device had left its earlier ports.
+  @record_sighting(notification)
   @hubs.get_or_insert(notification.hub, Hub {}).record(notification)
 }
 
@@ -63,6 +77,18 @@ fn Topology.refusal_of(self, notification: Notification) -> Outcome? {
   }
 
   none
+}
+
+fn Topology.record_sighting(edit self, notification: Notification) {
+  device = notification.device else return
+  sighting = Sighting {
+    hub: notification.hub,
+    port: notification.port,
+    sequence: notification.sequence,
+  }
+
+  if @sightings.get(device) is some(known) and not sighting.is_later_than(known) { return }
+  @sightings[device] = sighting
 }
 
 fn Hub.record(edit self, notification: Notification) -> Outcome {

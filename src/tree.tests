@@ -1,0 +1,75 @@
+import ./messages { Declaration, Generation, Notification, Reset, Sequence }
+
+fn on(
+  hub: Name,
+  port: Port,
+  device: Name?,
+  sequence: Sequence,
+  generation: Generation = 0,
+) -> Notification {
+  Notification { hub, port, device, sequence, parent_generation: generation }
+}
+
+// Has the root hub "root", and the hubs "a" and "b", all with four ports.
+fn after(notifications: [Notification]) -> Topology {
+  var topology = Topology {}
+  for hub in ["root", "a", "b"] {
+    topology.declare(Declaration { hub, ports: 4, is_root: hub == "root" })
+  }
+
+  topology.hear(notifications)
+  topology
+}
+
+fn Topology.hear(edit self, notifications: [Notification]) {
+  for notification in notifications { _ = @notify(notification) }
+}
+
+fn drawn(topology: Topology) -> Text {
+  of(topology).places.map((device, place) => "{place.hub}.{place.port}={device}").sorted().join(" ")
+}
+
+fn in_every_order(notifications: [Notification]) -> List<Notification> {
+  var left = copy notifications, ordered = List<Notification>()
+  while not left.is_empty() { ordered.push(left.remove(each(0..left.size))) }
+  ordered
+}
+
+test "a chain of hubs is rebuilt from any order" {
+  chain = [on("root", 1, "a", 3), on("a", 2, "b", 2), on("b", 3, "disk", 1), on("a", 1, "mouse", 1)]
+  expect drawn(after(in_every_order(chain))) == "a.1=mouse a.2=b b.3=disk root.1=a"
+}
+
+test "a device that two ports claim is on the one that saw it last" {
+  moves = [on("root", 1, "disk", 1), on("root", 2, "disk", 2)]
+  expect drawn(after(in_every_order(moves))) == "root.2=disk"
+}
+
+test "a device that has moved and then left doesn't return to its first port" {
+  moves = [on("root", 1, "disk", 1), on("root", 2, "disk", 2), on("root", 2, none, 3)]
+  expect drawn(after(in_every_order(moves))) == ""
+}
+
+test "a device that has moved doesn't return to its first port when the second resets" {
+  var topology = after([on("root", 1, "a", 1), on("root", 2, "disk", 2), on("a", 1, "disk", 3)])
+  _ = topology.reset(Reset { hub: "a", generation: 1 })
+  expect drawn(topology) == "root.1=a"
+}
+
+test "two hubs can swap places, though they're below each other until all the news is in" {
+  var topology = after([on("root", 1, "a", 1), on("a", 1, "b", 2), on("b", 1, "a", 4)])
+  expect drawn(topology) == ""
+  topology.hear([on("root", 1, "b", 3)])
+  expect drawn(topology) == "b.1=a root.1=b"
+}
+
+test "a root is never on a port" {
+  expect drawn(after([on("root", 1, "a", 1), on("a", 1, "root", 2)])) == "root.1=a"
+}
+
+test "a hub's devices wait for its declaration, and only its declared ports count" {
+  var topology = after([on("root", 1, "c", 1), on("c", 2, "disk", 2), on("c", 3, "mouse", 3)])
+  expect drawn(topology) == "root.1=c"
+  topology.declare(Declaration { hub: "c", ports: 2 })
+  expect drawn(topology) == "c.2=disk root.1=c"
+}
