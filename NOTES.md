@@ -5,6 +5,7 @@
 - **Whose generation does a notification carry?** It's read as that of the hub which the notification names, since that hub is the parent of the port and its device.
 - **Can sequence numbers be compared across ports?** The spec only compares them on one port. But something has to decide when two ports claim one device, and whether news from below a hub is from before its reset or after. So an agent should number all of its host's notifications from one rising counter. Nothing else compares them across ports.
 - **How is a reset reported?** By any message that gives a hub a newer generation.
+- **Does a reset raise the generations of the hubs below it?** Not here, since only the agent knows their numbers. It should report each of those resets too. If it doesn't, their old devices are still detached, and their late news is ignored if it's numbered before the reset. That fails in one case: such a hub comes back under another parent, while news from before the reset is still on its way. Nothing then shows that the news is old, so it counts until the port's next notification.
 - **When has a storm settled?** After a minute in which none of the host's hubs has reset.
 - **How are technicians alerted?** The spec names no mail or pager, so an alert is listed for them, and logged.
 

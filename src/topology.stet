@@ -11,6 +11,8 @@ pub data Hub {
   ports: Port? = none,
   is_root: Bool = false,
   generation: Generation = 0,
+  // The lowest number that has arrived in this generation. The reset was no later than that.
+  first_sequence: Sequence? = none,
   // The latest report for each port in this generation.
   reports: Map<Port, Report> = Map(),
 }
@@ -26,7 +28,14 @@ fn Report.is_later_than(self, other: Report) -> Bool {
 
 // The latest report that named a device. It's kept after the device has left that port, so that an
 // earlier report of another port can't bring the device back.
-pub data Sighting { hub: Name, port: Port, sequence: Sequence }
+pub data Sighting {
+  hub: Name,
+  port: Port,
+  sequence: Sequence,
+  // A hub further up has reset since this arrived. It isn't deleted, because it may have been sent
+  // after that reset and overtaken it. tree.stet tells which from the numbers.
+  is_cut_off: Bool = false,
+}
 
 fn Sighting.is_later_than(self, other: Sighting) -> Bool {
   if @sequence != other.sequence { return @sequence > other.sequence }
@@ -51,11 +60,33 @@ pub fn Topology.reset(edit self, reset: Reset) -> Outcome {
   if reset.generation < current { return :stale }
   if reset.generation == current { return :superseded }
 
+  below = @devices_below(reset.hub)
+  for device, edit sighting in @sightings {
+    if below.has(device) { sighting.is_cut_off = true }
+  }
+
   @sightings.retain((_, sighting) => sighting.hub != reset.hub)
   edit hub = @hubs.get_or_insert(reset.hub, Hub {})
   hub.generation = reset.generation
+  hub.first_sequence = none
   hub.reports.clear()
   :applied
+}
+
+// This follows the reports and not the tree, since `top` may be detached itself.
+fn Topology.devices_below(self, top: Name) -> Set<Name> {
+  var below = Set<Name>(), pending: List<Name> = [top]
+  while pending.pop() is some(name) {
+    hub = @hubs.get(name) else continue
+    for _, report in hub.reports {
+      device = report.device else continue
+      if below.has(device) or @sightings.get(device)?.hub != name { continue }
+      below.add(device)
+      pending.push(device)
+    }
+  }
+
+  below
 }
 
 pub fn Topology.notify(edit self, notification: Notification) -> Outcome {
@@ -92,6 +123,7 @@ fn Topology.record_sighting(edit self, notification: Notification) {
 }
 
 fn Hub.record(edit self, notification: Notification) -> Outcome {
+  @first_sequence = min(notification.sequence, @first_sequence else notification.sequence)
   report = Report { sequence: notification.sequence, device: notification.device }
   if @reports.get(notification.port) is some(known) and not report.is_later_than(known) {
     return :superseded

@@ -1,6 +1,6 @@
 // Works out a host's device tree from what its agent has reported.
-import ./messages { Name, Port }
-import ./topology { Topology }
+import ./messages { Name, Port, Sequence }
+import ./topology { Hub, Sighting, Topology }
 
 pub data Tree {
   roots: Set<Name>,
@@ -23,7 +23,24 @@ pub fn of(topology: Topology) -> Tree {
 }
 
 // A hub whose ports are still to be visited.
-data Branch { hub: Name, depth: Int = 0 }
+data Branch {
+  hub: Name,
+  depth: Int = 0,
+  // The number of the notification that put it where it is.
+  attached_at: Sequence = 0,
+  // The number that followed the latest reset of any hub above it.
+  reset_above_at: Sequence = 0,
+}
+
+// A reset doesn't raise the generations of the hubs below, so their old news isn't stale, and may
+// arrive before the reset or after. Either way it mustn't bring back a device that has gone.
+fn Branch.predates_reset(self, sighting: Sighting) -> Bool {
+  sighting.sequence < @reset_above_at or (sighting.is_cut_off and sighting.sequence <= @attached_at)
+}
+
+fn reset_at(hub: Hub) -> Sequence {
+  if hub.generation > 0 and hub.first_sequence is some(first) { first } else { 0 }
+}
 
 // Only what can be reached from a root is placed, so hubs that are reported to be below each other
 // are left out.
@@ -37,9 +54,15 @@ fn places_below(topology: Topology, roots: Set<Name>) -> Map<Name, Place> {
       sighting = topology.sightings.get(device) else continue
       if sighting.hub != branch.hub or sighting.port != port { continue }
       if port > port_count or roots.has(device) or places.has(device) { continue }
+      if branch.predates_reset(sighting) { continue }
 
       places[device] = Place { hub: branch.hub, port, depth: branch.depth + 1 }
-      pending.push(Branch { hub: device, depth: branch.depth + 1 })
+      pending.push(Branch {
+        hub: device,
+        depth: branch.depth + 1,
+        attached_at: sighting.sequence,
+        reset_above_at: max(branch.reset_above_at, reset_at(hub)),
+      })
     }
   }
 

@@ -73,3 +73,35 @@ test "a hub's devices wait for its declaration, and only its declared ports coun
   topology.declare(Declaration { hub: "c", ports: 2 })
   expect drawn(topology) == "c.2=disk root.1=c"
 }
+
+fn chain() -> List<Notification> {
+  [on("root", 1, "a", 1), on("a", 1, "b", 2), on("b", 1, "disk", 3)]
+}
+
+test "a reset detaches every level below it, and nothing else" {
+  var topology = after(chain() + [on("root", 2, "mouse", 4)])
+  _ = topology.reset(Reset { hub: "a", generation: 1 })
+  expect drawn(topology) == "root.1=a root.2=mouse"
+}
+
+test "a hub that comes back after a reset doesn't bring its old devices, wherever it returns" {
+  var topology = after(chain())
+  _ = topology.reset(Reset { hub: "a", generation: 1 })
+  topology.hear([each(on("a", 1, "b", 4, generation: 1), on("root", 2, "b", 4))])
+  topology.hear([on("b", 1, "disk", 3)])  // The agent sends this again.
+  expect of(topology).has("b") and not of(topology).has("disk")
+
+  topology.hear([on("b", 1, "disk", 5)])
+  expect of(topology).has("disk")
+}
+
+test "news from below a reset counts if it was sent afterward, whenever it arrives" {
+  var topology = after(chain())
+  topology.hear(in_every_order([
+    on("b", 2, "camera", 4),
+    on("a", 1, "b", 5, generation: 1),
+    on("b", 3, "mouse", 6),
+    on("a", 2, "phone", 7, generation: 1),
+  ]))
+  expect drawn(topology) == "a.1=b a.2=phone b.3=mouse root.1=a"
+}
