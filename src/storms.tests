@@ -89,7 +89,7 @@ fn play(edit rng: random.Rng, agent: Agent, hubs_move: Bool) -> Bench {
 }
 
 fn expect_rebuilt(bench: Bench, arrivals: [Message]) {
-  var rebuilt = Topology {}
+  var rebuilt = Topology()
   for hub in 0..hub_count {
     rebuilt.declare(Declaration { hub: "{hub}", ports: port_count, is_root: hub == 0 })
   }

@@ -4,7 +4,14 @@
 // keeping the later of two reports, and that gives the same result in either order.
 import ./messages { Declaration, Generation, Name, Notification, Outcome, Port, Reset, Sequence }
 
-pub data Topology { hubs: Map<Name, Hub> = Map(), sightings: Map<Name, Sighting> = Map() }
+pub type Topology {
+  pub readonly hubs: Map<Name, Hub> = Map(),
+  pub readonly sightings: Map<Name, Sighting> = Map(),
+}
+  // A generation never falls, so what's stale stays stale.
+  claim every method {
+    every hub: Name { @generation_of(hub) >= (old self).generation_of(hub) }
+  }
 
 pub data Hub {
   // This is none until the hub is declared, since its notifications may overtake that.
@@ -43,6 +50,10 @@ fn Sighting.is_later_than(self, other: Sighting) -> Bool {
   @port > other.port
 }
 
+pub fn Topology.new() -> Topology { Topology {} }
+
+pub fn Topology.is_root(self, hub: Str) -> Bool { @hubs.get(hub)?.is_root else false }
+
 pub fn Topology.generation_of(self, hub: Str) -> Generation { @hubs.get(hub)?.generation else 0 }
 
 pub fn Topology.report_on(self, hub: Str, port: Port) -> Report? {
@@ -56,6 +67,18 @@ pub fn Topology.declare(edit self, declaration: Declaration) {
 }
 
 pub fn Topology.reset(edit self, reset: Reset) -> Outcome {
+  claim (result is :applied) == (reset.generation > (old self).generation_of(reset.hub))
+  claim if result is not :applied { identical(self, old self) }
+  claim if result is :applied {
+    @generation_of(reset.hub) == reset.generation
+      and every port: Port { @report_on(reset.hub, port) is none }
+  }
+
+  claim @hubs.get(reset.hub)?.ports == (old @hubs).get(reset.hub)?.ports
+  claim every other: Name {
+    other == reset.hub or identical(@hubs.get(other), (old @hubs).get(other))
+  }
+
   current = @generation_of(reset.hub)
   if reset.generation < current { return :stale }
   if reset.generation == current { return :superseded }
@@ -89,46 +112,86 @@ fn Topology.devices_below(self, top: Name) -> Set<Name> {
   below
 }
 
-pub fn Topology.notify(edit self, notification: Notification) -> Outcome {
-  if @refusal_of(notification) is some(refusal) { return refusal }
+pub fn Topology.notify(edit self, news: Notification) -> Outcome {
+  claim (result is :stale) == (news.parent_generation < (old self).generation_of(news.hub))
+  claim if result is :stale | :no_such_port | :own_parent { identical(self, old self) }
+
+  if @refusal_of(news) is some(refusal) { return refusal }
 
   // A notification can overtake the news of its hub's reset, and then it's that news too.
-  _ = @reset(Reset { hub: notification.hub, generation: notification.parent_generation })
-
-  // Even if the port has changed since, this shows that the device had left its earlier ports.
-  @record_sighting(notification)
-  @hubs.get_or_insert(notification.hub, Hub {}).record(notification)
+  _ = @reset(Reset { hub: news.hub, generation: news.parent_generation })
+  @merge(news)
 }
 
-fn Topology.refusal_of(self, notification: Notification) -> Outcome? {
-  if notification.parent_generation < @generation_of(notification.hub) { return :stale }
-  if notification.device == notification.hub { return :own_parent }
-  if @hubs.get(notification.hub)?.ports is some(count) and notification.port > count {
-    return :no_such_port
-  }
-
+fn Topology.refusal_of(self, news: Notification) -> Outcome? {
+  if news.parent_generation < @generation_of(news.hub) { return :stale }
+  if news.device == news.hub { return :own_parent }
+  if @hubs.get(news.hub)?.ports is some(count) and news.port > count { return :no_such_port }
   none
 }
 
-fn Topology.record_sighting(edit self, notification: Notification) {
-  device = notification.device else return
-  sighting = Sighting {
-    hub: notification.hub,
-    port: notification.port,
-    sequence: notification.sequence,
+fn Topology.merge(edit self, news: Notification) -> Outcome {
+  claim result is :applied | :superseded
+  claim keeps_later_report(old self, news, self) and keeps_later_sighting(old self, news, self)
+  claim keeps_lower_sequence(old self, news, self)
+  claim every hub: Name {
+    @generation_of(hub) == (old self).generation_of(hub)
+      and @is_root(hub) == (old self).is_root(hub)
+      and @hubs.get(hub)?.ports == (old @hubs).get(hub)?.ports
   }
+
+  // Even if the port has changed since, this shows that the device had left its earlier ports.
+  @record_sighting(news)
+  @hubs.get_or_insert(news.hub, Hub {}).record(news)
+}
+
+fn Topology.record_sighting(edit self, news: Notification) {
+  device = news.device else return
+  sighting = Sighting { hub: news.hub, port: news.port, sequence: news.sequence }
 
   if @sightings.get(device) is some(known) and not sighting.is_later_than(known) { return }
   @sightings[device] = sighting
 }
 
-fn Hub.record(edit self, notification: Notification) -> Outcome {
-  @first_sequence = min(notification.sequence, @first_sequence else notification.sequence)
-  report = Report { sequence: notification.sequence, device: notification.device }
-  if @reports.get(notification.port) is some(known) and not report.is_later_than(known) {
+fn Hub.record(edit self, news: Notification) -> Outcome {
+  @first_sequence = min(news.sequence, @first_sequence else news.sequence)
+  report = Report { sequence: news.sequence, device: news.device }
+  if @reports.get(news.port) is some(known) and not report.is_later_than(known) {
     return :superseded
   }
 
-  @reports[notification.port] = report
+  @reports[news.port] = report
   :applied
+}
+
+// ## What a merge does, for the proofs in laws.stet
+
+spec fn keeps_later_report(before: Topology, news: Notification, now: Topology) -> Bool {
+  report = Report { sequence: news.sequence, device: news.device }
+  every hub: Name {
+    every port: Port {
+      known = before.report_on(hub, port)
+      is_kept = known is some(other) and not report.is_later_than(other)
+      is_replaced = hub == news.hub and port == news.port and not is_kept
+      now.report_on(hub, port) == if is_replaced { some(report) } else { known }
+    }
+  }
+}
+
+spec fn keeps_later_sighting(before: Topology, news: Notification, now: Topology) -> Bool {
+  sighting = Sighting { hub: news.hub, port: news.port, sequence: news.sequence }
+  every device: Name {
+    known = before.sightings.get(device)
+    is_kept = known is some(other) and not sighting.is_later_than(other)
+    is_replaced = news.device == device and not is_kept
+    now.sightings.get(device) == if is_replaced { some(sighting) } else { known }
+  }
+}
+
+spec fn keeps_lower_sequence(before: Topology, news: Notification, now: Topology) -> Bool {
+  every hub: Name {
+    known = before.hubs.get(hub)?.first_sequence
+    lower = min(news.sequence, known else news.sequence)
+    now.hubs.get(hub)?.first_sequence == if hub == news.hub { some(lower) } else { known }
+  }
 }

@@ -12,7 +12,7 @@ fn on(
 
 // Has the root hub "root", and the hubs "a" and "b", all with four ports.
 fn after(notifications: [Notification]) -> Topology {
-  var topology = Topology {}
+  var topology = Topology()
   for hub in ["root", "a", "b"] {
     topology.declare(Declaration { hub, ports: 4, is_root: hub == "root" })
   }

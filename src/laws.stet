@@ -1,0 +1,185 @@
+// The rules of NOTES.md that are about whole trees, or that compare two runs. Nothing calls these.
+// They're stated without the tree's own helpers, so that a slip in one of those breaks a proof.
+import ./messages { Name, Notification, Port, Reset }
+import ./topology { Topology }
+import ./tree { Place, Tree }
+
+// `places` is a Map, so a device is on at most one port.
+pub fn tree_is_a_forest(topology: Topology) -> ProofOnly<Bool> {
+  claim result
+
+  Tree { roots, places } = tree.of(topology)
+  proof_only(
+    every device,
+    place in places {
+      not roots.has(device)
+        // Going up from any device ends at a root, since the depth falls at each step.
+        and place.depth >= 1
+        and (roots.has(place.hub)
+          or (places.get(place.hub) is some(hub) and hub.depth < place.depth))
+        and topology.hubs.get(place.hub)?.ports is some(count)
+        and place.port <= count
+        and every other, other_place in places {
+          other == device or other_place.hub != place.hub or other_place.port != place.port
+        }
+    },
+  )
+}
+
+// No device is shown on a port unless the latest report there names it.
+pub fn tree_shows_only_what_was_reported(topology: Topology) -> ProofOnly<Bool> {
+  claim result
+
+  places = tree.of(topology).places
+  proof_only(
+    every device,
+    place in places {
+      topology.report_on(place.hub, place.port) is some(report) and report.device == some(device)
+    },
+  )
+}
+
+fn after(start: Topology, first: Notification, second: Notification) -> Topology {
+  var topology = copy start
+  _ = topology.notify(first)
+  _ = topology.notify(second)
+  topology
+}
+
+// The same as `==`, but entry by entry, which suits a proof.
+spec fn is_same(one: Topology, other: Topology) -> Bool {
+  (every device: Name { one.sightings.get(device) == other.sightings.get(device) })
+    and (every hub: Name {
+      every port: Port { one.report_on(hub, port) == other.report_on(hub, port) }
+    })
+    and every hub: Name {
+      one.is_root(hub) == other.is_root(hub)
+        and one.generation_of(hub) == other.generation_of(hub)
+        and one.hubs.get(hub)?.ports == other.hubs.get(hub)?.ports
+        and one.hubs.get(hub)?.first_sequence == other.hubs.get(hub)?.first_sequence
+    }
+}
+
+pub fn order_does_not_matter(
+  start: Topology,
+  one: Notification,
+  other: Notification,
+) -> ProofOnly<Bool> {
+  require one.parent_generation == start.generation_of(one.hub)
+  require other.parent_generation == start.generation_of(other.hub)
+  claim result
+
+  (forward, backward) = (after(start, one, other), after(start, other, one))
+  prove every device: Name {
+    forward.sightings.get(device) == backward.sightings.get(device)
+  }
+
+  prove every hub: Name {
+    every port: Port {
+      forward.report_on(hub, port) == backward.report_on(hub, port)
+    }
+  }
+
+  prove every hub: Name {
+    forward.hubs.get(hub)?.first_sequence == backward.hubs.get(hub)?.first_sequence
+  }
+
+  proof_only(is_same(forward, backward))
+}
+
+// So `order_does_not_matter` also covers two notifications that both bring news of one reset.
+pub fn newer_generation_is_a_reset(start: Topology, news: Notification) -> ProofOnly<Bool> {
+  require news.parent_generation > start.generation_of(news.hub) and news.device != news.hub
+  require news.port <= (start.hubs.get(news.hub)?.ports else news.port)
+  claim result
+
+  var implied = copy start, told = copy start
+  _ = implied.notify(news)
+  _ = told.reset(Reset { hub: news.hub, generation: news.parent_generation })
+  _ = told.notify(news)
+  proof_only(identical(implied, told))
+}
+
+pub fn higher_number_wins(start: Topology, news: Notification) -> Bool {
+  require news.parent_generation == start.generation_of(news.hub) and news.device != news.hub
+  require start.hubs.get(news.hub)?.ports is some(count) and news.port <= count
+  claim result
+
+  var topology = copy start
+  _ = topology.notify(news)
+  now = topology.report_on(news.hub, news.port) else return false
+  is_taken = now.sequence == news.sequence and now.device == news.device
+  known = start.report_on(news.hub, news.port) else return is_taken
+  if news.sequence > known.sequence {
+    is_taken
+  } else {
+    news.sequence == known.sequence or now == known
+  }
+}
+
+spec fn is_below(places: Map<Name, Place>, device: Name, top: Name, levels: Int) -> Bool {
+  place = places.get(device) else return false
+  levels > 0 and (place.hub == top or is_below(places, place.hub, top, levels - 1))
+}
+
+pub fn reset_detaches_everything_below(
+  start: Topology,
+  reset: Reset,
+  device: Name,
+  levels: Int,
+) -> ProofOnly<Bool> {
+  require reset.generation > start.generation_of(reset.hub)
+  claim result
+
+  var topology = copy start
+  _ = topology.reset(reset)
+  (before, now) = (tree.of(start), tree.of(topology))
+  proof stays_detached(start, topology, before.places, now.places, reset.hub, device, levels)
+  proof_only(if is_below(before.places, device, reset.hub, levels) { not now.has(device) })
+}
+
+proof fn stays_detached(
+  start: Topology,
+  end: Topology,
+  before: Map<Name, Place>,
+  now: Map<Name, Place>,
+  top: Name,
+  device: Name,
+  levels: Int,
+) {
+  require tree.is_complete(start, before) and tree.is_complete(end, now)
+  require every name: Name { end.is_root(name) == start.is_root(name) }
+  require every name, seen in end.sightings {
+    seen.hub != top and start.sightings.get(name)?.hub == seen.hub
+  }
+
+  claim if is_below(before, device, top, levels) { not now.has(device) and not end.is_root(device) }
+
+  if levels > 0 and before.get(device) is some(place) {
+    stays_detached(start, end, before, now, top, place.hub, levels - 1)
+  }
+}
+
+pub proof fn equal_topologies_place_alike(one: Topology, other: Topology, device: Name) {
+  require is_same(one, other)
+  claim tree.of(one).places.get(device) == tree.of(other).places.get(device)
+
+  is_placed_alike(one, other, tree.of(one).places, tree.of(other).places, device)
+  is_placed_alike(other, one, tree.of(other).places, tree.of(one).places, device)
+}
+
+proof fn is_placed_alike(
+  one: Topology,
+  other: Topology,
+  these: Map<Name, Place>,
+  those: Map<Name, Place>,
+  device: Name,
+) {
+  require is_same(one, other) and tree.is_complete(one, these) and tree.is_complete(other, those)
+  decreases these.get(device)?.depth else 0
+  claim if these.has(device) { those.get(device) == these.get(device) }
+
+  if these.get(device) is some(place) and not one.is_root(place.hub) {
+    is_placed_alike(one, other, these, those, place.hub)
+  }
+}
