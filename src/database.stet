@@ -1,4 +1,5 @@
 // The tables.
+import server/api_keys_sql
 import server/db
 import server/idempotency_sql
 import server/members_sql
@@ -18,5 +19,6 @@ pub Migrations is db.Schema {
       "create_host",
       "create table host (id bigserial primary key, name text not null unique)",
     ),
+    api_keys_sql.create_table,
   ]
 }

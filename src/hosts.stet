@@ -1,9 +1,13 @@
-// The lab's hosts.
+// The lab's hosts, and their agents' keys.
 import error
 import json { Json }
 import sql { Row }
+import server/account
+import server/api_keys_sql
+import server/auth
 import server/db { Page, Tx }
 import server/http { Created }
+import server/members
 import server/owned
 import server/verbs { Verbs }
 import ./access { Admin, Technician }
@@ -11,6 +15,10 @@ import ./access { Admin, Technician }
 pub fn add_routes(edit router: http.Router<Text>) {
   router.read("GET /hosts", list_hosts)
   router.change("POST /hosts", add_host)
+  router.with(
+    members.slow,
+    group => group.change_after("POST /hosts/:id/key", confirm_admin, replace_key),
+  )
 }
 
 data HostView is Json, Row { id: Int, name: Text }
@@ -28,4 +36,30 @@ fn add_host(admin: Admin, edit tx: Tx, new: NewHost) -> Created<HostView> {
     on conflict (name) do nothing returning *
     """)
   Created(added else fail error.conflict("Another host has that name.", code: "name_taken"))
+}
+
+data KeyRequest is Json { password: account.Password }
+
+// A key outlasts the session that makes it, so a stolen session mustn't be enough.
+fn confirm_admin(
+  admin: Admin,
+  take _key: http.CallKey,
+  request: http.Request,
+  id: Int,
+  sent: KeyRequest,
+) -> Int {
+  members.confirm_caller(request, admin.technician, sent.password, access.accounts)
+  id
+}
+
+// The host's last key stops working. Only a key's hash is stored, so it's shown just this once.
+fn replace_key(admin: Admin, edit tx: Tx, id: Int) -> http.Response {
+  host = error.found(tx.find_for_update<HostView>(access.managed_hosts(admin), id))
+  api_keys_sql.revoke_device_keys(edit tx, "{host.id}")
+
+  token = auth.new_prefixed_token("agent_")
+  options = api_keys_sql.Options { sessions: access.accounts.sessions() }
+  rights = api_keys_sql.device_key_rights("{host.id}")
+  _ = api_keys_sql.add(edit tx, admin.technician, "agent", token, options, rights)
+  http.json_with_token(201, "key", token)
 }

@@ -28,3 +28,17 @@ pub fn add_technician(admin: TestClient, name: Str) -> TestClient {
   expect admin.post("/technicians", credentials(name)).status() == 201
   log_in(name)
 }
+
+pub fn ask_for_key(client: TestClient, host_id: Int, password: Str = "admin's password") -> Reply {
+  client.post("/hosts/{host_id}/key", json.object().put("password", password).finish())
+}
+
+pub fn new_agent(admin: TestClient, host_id: Int) -> TestClient {
+  key = ask_for_key(admin, host_id).text_at("key")
+  as_user("agent {host_id}").with_header("authorization", "Bearer {key}")
+}
+
+// Returns the host's agent. A scene's hosts are numbered from 1.
+pub fn add_host(admin: TestClient, name: Str) -> TestClient {
+  new_agent(admin, admin.post("/hosts", json.object().put("name", name).finish()).int_at("id"))
+}

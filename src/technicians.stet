@@ -61,5 +61,5 @@ fn add_technician(_: Admin, edit tx: Tx, new: Applicant) -> Response {
 }
 
 fn remove_technician(admin: Admin, edit tx: Tx, id: Str) {
-  members.remove_account(edit tx, id, members.as_staff(admin), accounts)
+  members.remove_account(edit tx, id, members.as_staff(admin.staff), accounts)
 }
