@@ -5,9 +5,11 @@ import error
 import sql
 import server/api_keys_sql
 import server/auth
+import server/db { Tx }
 import server/http { MaybeStaff, SignedIn, Staff }
 import server/members
 import server/members_sql
+import server/owned
 import server/tables
 import server/verbs
 
@@ -30,6 +32,11 @@ pub Admin is verbs.Caller<Text> {
   }
 }
 
+// A host's agent. Only the routes under `for_agents` accept its key, and they accept nothing else.
+pub type Agent = SignedIn<Text>
+
+pub const for_agents: http.Options = http.Options { caller_kinds: ["device"] }
+
 pub const accounts: members_sql.Accounts = members_sql.Accounts { options: members.Options {} }
 
 // A bearer token is a technician's session or an agent's key.
@@ -40,6 +47,25 @@ pub fn sign_in(request: http.SignInRequest) -> auth.SignIn<Text> {
   if by_key is :unknown { by_session } else { by_key }
 }
 
+// ## One host's rows
+
+pub type LabHost {}
+pub LabHost is auth.TenantKind { name = "host" }
+
+// Gives access to the rows of one host, and no other's.
+pub type HostAccess = owned.TenantOf<LabHost>
+
+// The key alone says which host this is. Revoking it then has to wait for `tx` to end.
+pub fn host_of_agent(edit tx: Tx, agent: Agent) -> HostAccess {
+  owned.any_tenant<LabHost>(api_keys_sql.lock_device(edit tx, agent))
+}
+
+// Fails with 404 if there's no such host.
+pub fn host_for_technician(edit tx: Tx, technician: Technician, id: Int) -> HostAccess {
+  _ = error.found(tx.one<Int>("select id from {all_hosts(technician)} where id = {id}"))
+  owned.any_tenant<LabHost>("{id}")
+}
+
 // ## Tables
 
 pub type Hosts {}
@@ -47,3 +73,31 @@ Hosts is tables.Shared { name = "host" }
 
 pub fn all_hosts(_: Technician) -> sql.Rows<Hosts> { Hosts.rows().read_only() }
 pub fn managed_hosts(_: Admin) -> sql.Writable<Hosts, sql.Everyone> { Hosts.rows() }
+
+pub type Hubs {}
+
+Hubs is tables.OfTenant {
+  Tenant = LabHost
+  name = "hub"
+  tenant_column = "host_id"
+}
+
+pub type Reports {}
+
+Reports is tables.OfTenant {
+  Tenant = LabHost
+  name = "port_report"
+  tenant_column = "host_id"
+}
+
+pub type Sightings {}
+
+Sightings is tables.OfTenant {
+  Tenant = LabHost
+  name = "sighting"
+  tenant_column = "host_id"
+}
+
+pub fn hubs(host: HostAccess) -> sql.Writable<Hubs> { Hubs.writable(host) }
+pub fn reports(host: HostAccess) -> sql.Writable<Reports> { Reports.writable(host) }
+pub fn sightings(host: HostAccess) -> sql.Writable<Sightings> { Sightings.writable(host) }

@@ -1,6 +1,7 @@
 // The tables.
 import server/api_keys_sql
 import server/db
+import server/db_group
 import server/idempotency_sql
 import server/members_sql
 import server/session_sql
@@ -20,5 +21,35 @@ pub Migrations is db.Schema {
       "create table host (id bigserial primary key, name text not null unique)",
     ),
     api_keys_sql.create_table,
+    db_group.create_table,
+    db.step(
+      "create_topology",
+      """
+        create table hub (
+          host_id bigint not null references host,
+          name text not null,
+          ports bigint,
+          is_root boolean not null,
+          generation bigint not null,
+          first_sequence bigint,
+          primary key (host_id, name));
+        create table port_report (
+          host_id bigint not null references host,
+          id text not null,
+          hub text not null,
+          port bigint not null,
+          sequence bigint not null,
+          device text,
+          primary key (host_id, id));
+        create table sighting (
+          host_id bigint not null references host,
+          device text not null,
+          hub text not null,
+          port bigint not null,
+          sequence bigint not null,
+          is_cut_off boolean not null,
+          primary key (host_id, device))
+        """,
+    ),
   ]
 }

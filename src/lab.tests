@@ -7,6 +7,7 @@ import server/scenarios { Reply, TestClient, anonymous, as_user }
 import server/test_db
 import ./database
 import ./main
+import ./messages { Generation, Name, Notification, Port, Reset, Sequence }
 
 // The test database accepts any client, so its password is empty.
 pub fn database_keys() -> FakeKeys { FakeKeys.with_keys([("DATABASE_URL", "".bytes)]) }
@@ -41,4 +42,46 @@ pub fn new_agent(admin: TestClient, host_id: Int) -> TestClient {
 // Returns the host's agent. A scene's hosts are numbered from 1.
 pub fn add_host(admin: TestClient, name: Str) -> TestClient {
   new_agent(admin, admin.post("/hosts", json.object().put("name", name).finish()).int_at("id"))
+}
+
+pub fn on(
+  hub: Name,
+  port: Port,
+  device: Name?,
+  sequence: Sequence,
+  generation: Generation = 0,
+) -> Notification {
+  Notification { hub, port, device, sequence, parent_generation: generation }
+}
+
+pub fn notify(agent: TestClient, notifications: List<Notification>) -> Reply {
+  agent.post("/uploads", json.object().put("notifications", notifications).finish())
+}
+
+pub fn reset(agent: TestClient, hub: Name, generation: Generation) -> Reply {
+  resets: List<Reset> = [Reset { hub, generation }]
+  agent.post("/uploads", json.object().put("resets", resets).finish())
+}
+
+// Adds a host whose tree is "root a disk mouse", with the disk below the hub "a".
+pub fn add_bench(admin: TestClient, name: Str = "bench-1") -> TestClient {
+  agent = add_host(admin, name)
+  hubs = `{"hubs":[{"hub":"root","ports":4,"is_root":true},{"hub":"a","ports":4}]}`
+  expect agent.post("/uploads", hubs).status() == 200
+  plugged: List<Notification> = [
+    on("root", 1, "a", 1),
+    on("a", 1, "disk", 2),
+    on("root", 2, "mouse", 3),
+  ]
+  expect notify(agent, plugged).status() == 200
+  agent
+}
+
+// Returns one field of each item of the list at `path`, with spaces between.
+pub fn column(reply: Reply, path: Str, field: Str) -> Text {
+  List.filled_by(reply.int_at("{path}.size"), i => reply.text_at("{path}.{i}.{field}")).join(" ")
+}
+
+pub fn devices(technician: TestClient, host_id: Int = 1) -> Text {
+  column(technician.get("/hosts/{host_id}/tree"), "devices", "device")
 }

@@ -15,6 +15,8 @@ import ./access
 import ./database
 import ./hosts
 import ./technicians
+import ./trees
+import ./uploads
 
 fn add_routes(edit router: http.Router<Text>) {
   // No write needs such a key, since sending one again can't do its work twice.
@@ -22,6 +24,8 @@ fn add_routes(edit router: http.Router<Text>) {
 
   technicians.add_routes(edit router)
   hosts.add_routes(edit router)
+  uploads.add_routes(edit router)
+  trees.add_routes(edit router)
   router.health("/healthz", () => true)
 }
 

@@ -2,6 +2,7 @@
 //
 // Reports arrive in any order, so none of them edits a tree. Each is merged into what's known, by
 // keeping the later of two reports, and that gives the same result in either order.
+import sql { Row }
 import ./messages { Declaration, Generation, Name, Notification, Outcome, Port, Reset, Sequence }
 
 pub type Topology {
@@ -35,7 +36,7 @@ fn Report.is_later_than(self, other: Report) -> Bool {
 
 // The latest report that named a device. It's kept after the device has left that port, so that an
 // earlier report of another port can't bring the device back.
-pub data Sighting {
+pub data Sighting is Row {
   hub: Name,
   port: Port,
   sequence: Sequence,
@@ -51,6 +52,11 @@ fn Sighting.is_later_than(self, other: Sighting) -> Bool {
 }
 
 pub fn Topology.new() -> Topology { Topology {} }
+
+// For a topology that was saved earlier.
+pub fn restore(take hubs: Map<Name, Hub>, take sightings: Map<Name, Sighting>) -> Topology {
+  Topology { hubs, sightings }
+}
 
 pub fn Topology.is_root(self, hub: Str) -> Bool { @hubs.get(hub)?.is_root else false }
 

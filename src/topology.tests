@@ -1,12 +1,4 @@
-fn on(
-  hub: Name,
-  port: Port,
-  device: Name?,
-  sequence: Sequence,
-  generation: Generation = 0,
-) -> Notification {
-  Notification { hub, port, device, sequence, parent_generation: generation }
-}
+import ./lab { on }
 
 fn with_root() -> Topology {
   var topology = Topology {}

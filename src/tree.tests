@@ -1,14 +1,5 @@
+import ./lab { on }
 import ./messages { Declaration, Generation, Notification, Reset, Sequence }
-
-fn on(
-  hub: Name,
-  port: Port,
-  device: Name?,
-  sequence: Sequence,
-  generation: Generation = 0,
-) -> Notification {
-  Notification { hub, port, device, sequence, parent_generation: generation }
-}
 
 // Has the root hub "root", and the hubs "a" and "b", all with four ports.
 fn after(notifications: [Notification]) -> Topology {
