@@ -51,5 +51,13 @@ pub Migrations is db.Schema {
           primary key (host_id, device))
         """,
     ),
+    // A retired host's name is free for the machine that replaces it.
+    db.step(
+      "retire_hosts",
+      """
+        alter table host add column retired_at timestamptz, drop constraint host_name_key;
+        create unique index host_name_in_use on host (name) where retired_at is null
+        """,
+    ),
   ]
 }
