@@ -98,6 +98,15 @@ Sightings is tables.OfTenant {
   tenant_column = "host_id"
 }
 
+pub type Changes {}
+
+Changes is tables.OfTenant {
+  Tenant = LabHost
+  name = "tree_change"
+  tenant_column = "host_id"
+}
+
 pub fn hubs(host: HostAccess) -> sql.Writable<Hubs> { Hubs.writable(host) }
 pub fn reports(host: HostAccess) -> sql.Writable<Reports> { Reports.writable(host) }
 pub fn sightings(host: HostAccess) -> sql.Writable<Sightings> { Sightings.writable(host) }
+pub fn changes(host: HostAccess) -> sql.Writable<Changes> { Changes.writable(host) }

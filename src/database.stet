@@ -59,5 +59,21 @@ pub Migrations is db.Schema {
         create unique index host_name_in_use on host (name) where retired_at is null
         """,
     ),
+    db.step(
+      "create_tree_change",
+      """
+        create table tree_change (
+          id bigserial,
+          host_id bigint not null references host,
+          at timestamptz not null default now(),
+          kind text not null,
+          device text not null,
+          hub text,
+          port bigint,
+          generation bigint,
+          primary key (host_id, id));
+        create index tree_change_by_device on tree_change (host_id, device, id)
+        """,
+    ),
   ]
 }

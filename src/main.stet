@@ -13,6 +13,7 @@ import server/session
 import server/session_sql
 import ./access
 import ./database
+import ./history
 import ./hosts
 import ./technicians
 import ./trees
@@ -26,6 +27,7 @@ fn add_routes(edit router: http.Router<Text>) {
   hosts.add_routes(edit router)
   uploads.add_routes(edit router)
   trees.add_routes(edit router)
+  history.add_routes(edit router)
   router.health("/healthz", () => true)
 }
 

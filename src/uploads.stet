@@ -4,6 +4,8 @@ import server/db { Tx }
 import server/http
 import server/verbs { Verbs }
 import ./access { Agent }
+import ./changes
+import ./history
 import ./messages { Declaration, Notification, Outcome, Reset }
 import ./storage
 import ./topology { Topology }
@@ -27,7 +29,13 @@ data Receipt is Json { resets: List<Outcome>, notifications: List<Outcome> }
 // A message that's refused doesn't stop the others, or its agent would be stuck sending them again.
 fn upload(agent: Agent, edit tx: Tx, sent: Upload) -> Receipt {
   host = access.host_of_agent(edit tx, agent)
-  storage.update(edit tx, host, known => apply(edit known, sent))
+  (receipt, made) = storage.update(edit tx, host, known => {
+    before = copy known
+    (apply(edit known, sent), changes.between(before, known))
+  })
+
+  history.record(edit tx, host, made)
+  receipt
 }
 
 fn apply(edit known: Topology, sent: Upload) -> Receipt {
