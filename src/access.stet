@@ -7,6 +7,7 @@ import server/api_keys_sql
 import server/auth
 import server/db { Tx }
 import server/http { MaybeStaff, SignedIn, Staff }
+import server/jobs_sql
 import server/members
 import server/members_sql
 import server/owned
@@ -106,7 +107,40 @@ Changes is tables.OfTenant {
   tenant_column = "host_id"
 }
 
+pub type Storms {}
+
+Storms is tables.OfTenant {
+  Tenant = LabHost
+  name = "storm"
+  tenant_column = "host_id"
+}
+
+pub type Absences {}
+
+Absences is tables.OfTenant {
+  Tenant = LabHost
+  name = "absence"
+  tenant_column = "host_id"
+}
+
+pub type Alerts {}
+
+Alerts is tables.OfTenant {
+  Tenant = LabHost
+  name = "alert"
+  tenant_column = "host_id"
+}
+
 pub fn hubs(host: HostAccess) -> sql.Writable<Hubs> { Hubs.writable(host) }
 pub fn reports(host: HostAccess) -> sql.Writable<Reports> { Reports.writable(host) }
 pub fn sightings(host: HostAccess) -> sql.Writable<Sightings> { Sightings.writable(host) }
 pub fn changes(host: HostAccess) -> sql.Writable<Changes> { Changes.writable(host) }
+pub fn storms(host: HostAccess) -> sql.Writable<Storms> { Storms.writable(host) }
+pub fn absences(host: HostAccess) -> sql.Writable<Absences> { Absences.writable(host) }
+pub fn alerts(host: HostAccess) -> sql.Writable<Alerts> { Alerts.writable(host) }
+
+pub fn all_alerts(_: Technician) -> sql.Writable<Alerts, sql.Everyone> { Alerts.whole().shared() }
+
+pub fn storm_times() -> jobs_sql.Times<Storms, LabHost> {
+  jobs_sql.times(Storms.whole(), "settles_at", key: "host_id")
+}

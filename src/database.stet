@@ -3,6 +3,7 @@ import server/api_keys_sql
 import server/db
 import server/db_group
 import server/idempotency_sql
+import server/jobs_sql
 import server/members_sql
 import server/session_sql
 
@@ -73,6 +74,33 @@ pub Migrations is db.Schema {
           generation bigint,
           primary key (host_id, id));
         create index tree_change_by_device on tree_change (host_id, device, id)
+        """,
+    ),
+    jobs_sql.create_calls_table,
+    db.step(
+      "create_alert",
+      """
+        create table storm (
+          host_id bigint primary key references host,
+          began_at timestamptz not null,
+          settles_at timestamptz not null);
+        create index storm_by_time on storm (settles_at, host_id);
+        create table absence (
+          host_id bigint not null references host,
+          device text not null,
+          hub text,
+          port bigint,
+          left_with_hub boolean not null,
+          left_at timestamptz not null default now(),
+          primary key (host_id, device));
+        create table alert (
+          id bigserial primary key,
+          host_id bigint not null references host,
+          device text not null,
+          hub text,
+          port bigint,
+          missing_since timestamptz not null,
+          raised_at timestamptz not null default now())
         """,
     ),
   ]

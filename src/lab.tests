@@ -85,3 +85,7 @@ pub fn column(reply: Reply, path: Str, field: Str) -> Text {
 pub fn devices(technician: TestClient, host_id: Int = 1) -> Text {
   column(technician.get("/hosts/{host_id}/tree"), "devices", "device")
 }
+
+pub fn alerted(technician: TestClient, query: Str = "") -> Text {
+  column(technician.get("/alerts{query}"), "items", "device")
+}

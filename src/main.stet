@@ -12,7 +12,9 @@ import server/members
 import server/session
 import server/session_sql
 import ./access
+import ./alerts
 import ./database
+import ./storms
 import ./history
 import ./hosts
 import ./technicians
@@ -28,6 +30,8 @@ fn add_routes(edit router: http.Router<Text>) {
   uploads.add_routes(edit router)
   trees.add_routes(edit router)
   history.add_routes(edit router)
+  alerts.add_routes(edit router)
+  router.background(storms.run)
   router.health("/healthz", () => true)
 }
 
@@ -35,6 +39,11 @@ pub fn main() {
   system.private_file_modes()
   host = settings.host("HOST") else "127.0.0.1"
   port = settings.port("PORT") else 8080
+  timing = storms.Timing { settle_time: settings.duration("SETTLE_TIME") else 1m }
+  if not 1s <= timing.settle_time <= 24h {
+    fail settings.invalid("SETTLE_TIME", "must be from 1s to 24h")
+  }
+
   http_config = http.Config { max_body: 65_536, staff_role: access.admin_role }
 
   // Check the settings first, since a migration can't be undone.
@@ -49,7 +58,9 @@ pub fn main() {
   }
 
   cores.each(config.core_count(port), _ => {
-    with Db = opened, session.Sessions = session_sql.in_db() {
+    with Db = opened,
+        session.Sessions = session_sql.in_db(),
+        settings.Given = settings.give(timing) {
       http.serve(host, port, http_config, access.sign_in, http.json_errors, add_routes)
     }
   })

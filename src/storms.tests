@@ -1,144 +1,90 @@
-// Plays storms on a model of real hubs, delivers the agent's messages late and twice, and compares
-// the rebuilt tree with the real one. The model shares no code with the service.
-import random
-import ./messages { Declaration, Notification, Reset }
-import ./topology { Topology }
-import ./tree
+import keys { KeyChecks }
+import server/scenarios { anonymous, kill, start, wait }
+import ./lab { on, with_server }
 
-// Devices are numbered. The first few are hubs, and 0 is the root.
-const hub_count = 5
-const device_count = 9
-const port_count = 3
+with scenarios
+with Keys, KeyChecks = lab.database_keys()
 
-type Message = reset(Reset) | notification(Notification)
+test "a device that stays missing gets one alert, a minute after the storm's last reset" {
+  with_server(() => {
+    admin = lab.log_in("admin")
+    (agent, _) = (lab.add_bench(admin), lab.add_bench(admin, "bench-2"))
+    _ = lab.reset(agent, "root", 1)
+    wait(50s)
+    _ = lab.reset(agent, "root", 2)
+    _ = lab.notify(agent, [on("root", 1, "a", 4, generation: 2), on("a", 4, "mouse", 5)])
+    wait(58s)
+    _ = lab.reset(agent, "root", each(1, 2))  // Old news doesn't prolong the storm.
+    expect lab.alerted(admin) == ""
 
-// An agent can't always tell that a hub has reset, if it was the hub's parent that did.
-type Agent = reports_every_reset | reports_only_the_top_reset
+    wait(4s)
+    listed = admin.get("/alerts")
+    expect lab.column(listed, "items", "device") == "disk"
+    expect listed.int_at("items.0.host_id") == 1
+    expect listed.text_at("items.0.hub") == "a" and listed.int_at("items.0.port") == 1
+    for client in [agent, anonymous()] { expect client.get("/alerts").status() == 401 }
 
-data Bench {
-  agent: Agent,
-  plugged: Map<Int, (Int, Int)> = Map(),  // Each device's hub and port.
-  generations: List<Int> = List.filled(hub_count, 0),
-  sent: List<Message> = [],
-}
-
-fn Bench.is_below(self, device: Int, top: Int) -> Bool {
-  (hub, _) = @plugged.get(device) else return false
-  hub == top or @is_below(hub, top)
-}
-
-fn Bench.is_live(self, device: Int) -> Bool { device == 0 or @is_below(device, 0) }
-
-fn Bench.notify(edit self, hub: Int, port: Int, device: Int?) {
-  @sent.push(:notification(Notification {
-    hub: "{hub}",
-    port,
-    device: device.map(number => "{number}"),
-    sequence: @sent.size,
-    parent_generation: @generations[hub],
-  }))
-}
-
-// The agent finds what's on a hub after it has found the hub.
-fn Bench.announce(edit self, device: Int) {
-  (hub, port) = @plugged[device]
-  @notify(hub, port, device)
-  for child, (parent, _) in copy @plugged {
-    if parent == device { @announce(child) }
-  }
-}
-
-fn Bench.plug(edit self, device: Int, hub: Int, port: Int) {
-  if @plugged.has(device) or not @is_live(hub) or @plugged.values().has((hub, port)) { return }
-  @plugged[device] = (hub, port)
-  @announce(device)
-}
-
-fn Bench.unplug(edit self, device: Int) {
-  if not @is_live(device) { return }
-  (hub, port) = @plugged.swap_remove(device) else return
-  @notify(hub, port, none)
-}
-
-fn Bench.reset(edit self, top: Int) {
-  if not @is_live(top) { return }
-  below = @plugged.keys().filter(device => @is_below(device, top))
-  @plugged.retain((device, _) => not below.has(device))
-  for hub in 0..hub_count {
-    if hub == top or (below.has(hub) and @agent is :reports_every_reset) {
-      @generations[hub] += 1
-      @sent.push(:reset(Reset { hub: "{hub}", generation: @generations[hub] }))
-    }
-  }
-}
-
-// If hubs don't move, each is only ever plugged into port 1 of the one before.
-fn play(edit rng: random.Rng, agent: Agent, hubs_move: Bool) -> Bench {
-  var bench = Bench { agent }
-  for _ in 0..rng.below(120) {
-    device = 1 + rng.below(device_count - 1)
-    match rng.below(12) {
-      0 => bench.reset(rng.below(hub_count))
-      1 => bench.unplug(device)
-      _ if device < hub_count and not hubs_move => bench.plug(device, device - 1, 1)
-      else => bench.plug(device, rng.below(hub_count), 1 + rng.below(port_count))
-    }
-  }
-
-  bench
-}
-
-fn expect_rebuilt(bench: Bench, arrivals: [Message]) {
-  var rebuilt = Topology()
-  for hub in 0..hub_count {
-    rebuilt.declare(Declaration { hub: "{hub}", ports: port_count, is_root: hub == 0 })
-  }
-
-  for message in arrivals {
-    _ = match message {
-      :reset(reset) => rebuilt.reset(reset)
-      :notification(notification) => rebuilt.notify(notification)
-    }
-  }
-
-  found = tree.of(rebuilt).places.map((device, place) => "{place.hub}.{place.port}={device}")
-  real = bench.plugged.filter_map((device, at) => {
-    if bench.is_live(device) { some("{at.0}.{at.1}={device}") } else { none }
+    _ = lab.reset(agent, "a", 1)
+    wait(62s)
+    expect lab.alerted(admin) == "mouse disk"
   })
-
-  expect found.sorted() == real.sorted()
 }
 
-fn jumbled(edit rng: random.Rng, sent: [Message]) -> List<Message> {
-  var arrivals = copy sent
-  for message in sent {
-    if rng.below(4) == 0 { arrivals.push(message) }
-  }
+test "a device that's unplugged gets no alert, unless a storm follows within a minute" {
+  with_server(() => {
+    admin = lab.log_in("admin")
+    agent = lab.add_bench(admin)
+    _ = lab.notify(agent, [on("root", 2, none, 4)])
+    wait(62s)
+    expect lab.alerted(admin) == ""
 
-  rng.shuffle(edit arrivals)
-  arrivals
+    _ = lab.notify(agent, [on("a", 1, none, 5)])
+    wait(58s)
+    _ = lab.reset(agent, "a", 1)
+    wait(62s)
+    expect lab.alerted(admin) == "disk"
+  })
 }
 
-test "the real tree is rebuilt from any order, if every reset is reported" {
-  for seed in 0..2_000 {
-    var rng = random.new(u64(seed))
-    bench = play(edit rng, :reports_every_reset, hubs_move: true)
-    expect_rebuilt(bench, jumbled(edit rng, bench.sent))
-  }
+test "a hub that was off for long comes back without its device" {
+  with_server(() => {
+    admin = lab.log_in("admin")
+    agent = lab.add_bench(admin)
+    _ = lab.notify(agent, [on("root", 1, none, 4)])
+    wait(5m)
+    _ = lab.notify(agent, [on("root", 2, "mouse", 5, generation: 1)])
+    wait(62s)
+    expect lab.alerted(admin) == ""
+
+    _ = lab.notify(agent, [on("root", 1, "a", 6, generation: 1)])
+    _ = lab.reset(agent, "a", 1)
+    wait(62s)
+    expect lab.alerted(admin) == "disk"
+  })
 }
 
-test "the real tree is rebuilt from any order, if only top resets are reported and hubs stay put" {
-  for seed in 0..2_000 {
-    var rng = random.new(u64(seed))
-    bench = play(edit rng, :reports_only_the_top_reset, hubs_move: false)
-    expect_rebuilt(bench, jumbled(edit rng, bench.sent))
-  }
+test "a storm that settles while the server is down still gets its alert" {
+  with_server(() => {
+    admin = lab.log_in("admin")
+    _ = lab.reset(lab.add_bench(admin), "a", 1)
+    kill()
+    wait(1h)
+    start([])
+    wait(2s)
+    expect lab.alerted(admin) == "disk"
+  })
 }
 
-test "the real tree is rebuilt in order, if only top resets are reported and hubs move" {
-  for seed in 0..2_000 {
-    var rng = random.new(u64(seed))
-    bench = play(edit rng, :reports_only_the_top_reset, hubs_move: true)
-    expect_rebuilt(bench, bench.sent)
-  }
+test "an upload that's sent again after a fault is recorded and alerted once" {
+  set_time_limit(120s)
+  with_server(() => {
+    admin = lab.log_in("admin")
+    agent = lab.add_bench(admin)
+    _ = simulate(() => lab.reset(agent, "a", 1))
+    expect scenarios.becomes_true(2m, () => lab.reset(agent, "a", 1).end is :status(200))
+    wait(62s)
+    expect lab.alerted(admin) == "disk"
+    expect lab.column(admin.get("/hosts/1/history?device=disk"), "items", "kind")
+      == "detached attached"
+  })
 }

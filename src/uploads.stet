@@ -8,6 +8,7 @@ import ./changes
 import ./history
 import ./messages { Declaration, Notification, Outcome, Reset }
 import ./storage
+import ./storms
 import ./topology { Topology }
 
 pub fn add_routes(edit router: http.Router<Text>) {
@@ -35,6 +36,7 @@ fn upload(agent: Agent, edit tx: Tx, sent: Upload) -> Receipt {
   })
 
   history.record(edit tx, host, made)
+  storms.follow(edit tx, host, made)
   receipt
 }
 

@@ -1,0 +1,144 @@
+// Plays storms on a model of real hubs, delivers the agent's messages late and twice, and compares
+// the rebuilt tree with the real one. The model shares no code with the service.
+import random
+import ./messages { Declaration, Notification, Reset }
+import ./topology { Topology }
+import ./tree
+
+// Devices are numbered. The first few are hubs, and 0 is the root.
+const hub_count = 5
+const device_count = 9
+const port_count = 3
+
+type Message = reset(Reset) | notification(Notification)
+
+// An agent can't always tell that a hub has reset, if it was the hub's parent that did.
+type Agent = reports_every_reset | reports_only_the_top_reset
+
+data Bench {
+  agent: Agent,
+  plugged: Map<Int, (Int, Int)> = Map(),  // Each device's hub and port.
+  generations: List<Int> = List.filled(hub_count, 0),
+  sent: List<Message> = [],
+}
+
+fn Bench.is_below(self, device: Int, top: Int) -> Bool {
+  (hub, _) = @plugged.get(device) else return false
+  hub == top or @is_below(hub, top)
+}
+
+fn Bench.is_live(self, device: Int) -> Bool { device == 0 or @is_below(device, 0) }
+
+fn Bench.notify(edit self, hub: Int, port: Int, device: Int?) {
+  @sent.push(:notification(Notification {
+    hub: "{hub}",
+    port,
+    device: device.map(number => "{number}"),
+    sequence: @sent.size,
+    parent_generation: @generations[hub],
+  }))
+}
+
+// The agent finds what's on a hub after it has found the hub.
+fn Bench.announce(edit self, device: Int) {
+  (hub, port) = @plugged[device]
+  @notify(hub, port, device)
+  for child, (parent, _) in copy @plugged {
+    if parent == device { @announce(child) }
+  }
+}
+
+fn Bench.plug(edit self, device: Int, hub: Int, port: Int) {
+  if @plugged.has(device) or not @is_live(hub) or @plugged.values().has((hub, port)) { return }
+  @plugged[device] = (hub, port)
+  @announce(device)
+}
+
+fn Bench.unplug(edit self, device: Int) {
+  if not @is_live(device) { return }
+  (hub, port) = @plugged.swap_remove(device) else return
+  @notify(hub, port, none)
+}
+
+fn Bench.reset(edit self, top: Int) {
+  if not @is_live(top) { return }
+  below = @plugged.keys().filter(device => @is_below(device, top))
+  @plugged.retain((device, _) => not below.has(device))
+  for hub in 0..hub_count {
+    if hub == top or (below.has(hub) and @agent is :reports_every_reset) {
+      @generations[hub] += 1
+      @sent.push(:reset(Reset { hub: "{hub}", generation: @generations[hub] }))
+    }
+  }
+}
+
+// If hubs don't move, each is only ever plugged into port 1 of the one before.
+fn play(edit rng: random.Rng, agent: Agent, hubs_move: Bool) -> Bench {
+  var bench = Bench { agent }
+  for _ in 0..rng.below(120) {
+    device = 1 + rng.below(device_count - 1)
+    match rng.below(12) {
+      0 => bench.reset(rng.below(hub_count))
+      1 => bench.unplug(device)
+      _ if device < hub_count and not hubs_move => bench.plug(device, device - 1, 1)
+      else => bench.plug(device, rng.below(hub_count), 1 + rng.below(port_count))
+    }
+  }
+
+  bench
+}
+
+fn expect_rebuilt(bench: Bench, arrivals: [Message]) {
+  var rebuilt = Topology()
+  for hub in 0..hub_count {
+    rebuilt.declare(Declaration { hub: "{hub}", ports: port_count, is_root: hub == 0 })
+  }
+
+  for message in arrivals {
+    _ = match message {
+      :reset(reset) => rebuilt.reset(reset)
+      :notification(notification) => rebuilt.notify(notification)
+    }
+  }
+
+  found = tree.of(rebuilt).places.map((device, place) => "{place.hub}.{place.port}={device}")
+  real = bench.plugged.filter_map((device, at) => {
+    if bench.is_live(device) { some("{at.0}.{at.1}={device}") } else { none }
+  })
+
+  expect found.sorted() == real.sorted()
+}
+
+fn jumbled(edit rng: random.Rng, sent: [Message]) -> List<Message> {
+  var arrivals = copy sent
+  for message in sent {
+    if rng.below(4) == 0 { arrivals.push(message) }
+  }
+
+  rng.shuffle(edit arrivals)
+  arrivals
+}
+
+test "the real tree is rebuilt from any order, if every reset is reported" {
+  for seed in 0..2_000 {
+    var rng = random.new(u64(seed))
+    bench = play(edit rng, :reports_every_reset, hubs_move: true)
+    expect_rebuilt(bench, jumbled(edit rng, bench.sent))
+  }
+}
+
+test "the real tree is rebuilt from any order, if only top resets are reported and hubs stay put" {
+  for seed in 0..2_000 {
+    var rng = random.new(u64(seed))
+    bench = play(edit rng, :reports_only_the_top_reset, hubs_move: false)
+    expect_rebuilt(bench, jumbled(edit rng, bench.sent))
+  }
+}
+
+test "the real tree is rebuilt in order, if only top resets are reported and hubs move" {
+  for seed in 0..2_000 {
+    var rng = random.new(u64(seed))
+    bench = play(edit rng, :reports_only_the_top_reset, hubs_move: true)
+    expect_rebuilt(bench, bench.sent)
+  }
+}

@@ -1,0 +1,82 @@
+// Follows each host's storm, and raises an alert for each device that it took.
+import settings
+import sql { Row }
+import server/db { Tx }
+import server/row
+import ./access { HostAccess }
+import ./changes { Change }
+import ./messages { Port }
+import ./storage
+import ./tree
+
+// A storm has settled once none of its host's hubs has reset for `settle_time`.
+pub data Timing { settle_time: Duration }
+
+// A device that has left the tree, hasn't come back, and has had no alert for that.
+data Departure is Row { device: Text, hub: Text?, port: Port?, left_with_hub: Bool }
+data Absence is Row { departure: Departure, left_at: Moment }
+
+// Call this in the transaction that made the changes.
+pub fn follow(edit tx: Tx, host: HostAccess, made: [Change]) {
+  attached: List<Text> =
+    made.filter(change => change.kind is :attached).map(change => change.device)
+  if not attached.is_empty() {
+    tx.execute("delete from {access.absences(host)} where device = any({attached})")
+  }
+
+  _ = tx.insert_all(access.absences(host), departures(made, Set.of(attached)))
+  if made.any(change => change.kind is :reset) {
+    settle_time = settings.Given<Timing>.get().settle_time
+    tx.execute("""
+      insert into {access.storms(host)} (began_at, settles_at) values (now(), now() + {settle_time})
+      on conflict (host_id) do update set settles_at = excluded.settles_at
+      """)
+  }
+}
+
+fn departures(made: [Change], attached: Set<Text>) -> List<Departure> {
+  gone = made.filter(change => change.kind is :detached and not attached.has(change.device))
+  names = Set.of(gone.map(change => change.device))
+  gone.map(change => Departure {
+    device: change.device,
+    hub: change.hub,
+    port: change.port,
+    left_with_hub: change.hub is some(hub) and names.has(hub),
+  })
+}
+
+pub fn run() { access.storm_times().when_due_as_owner(settle) }
+
+fn settle(host: HostAccess, edit tx: Tx, _host_id: Str) {
+  began_at =
+    row.required(tx.execute_one<Moment>("delete from {access.storms(host)} returning began_at"))
+
+  // The news that a device has gone can overtake the news of the reset that caused it.
+  since = began_at - settings.Given<Timing>.get().settle_time
+  current = tree.of(storage.load(edit tx, host))
+  lost = tx.all<Absence>("select * from {access.absences(host)} order by device")
+    .filter(absence => absence.is_due_to_storm(since, current))
+  if lost.is_empty() { return }
+
+  names = lost.map(absence => absence.departure.device)
+  tx.execute("delete from {access.absences(host)} where device = any({names})")
+  _ = tx.insert_all(
+    access.alerts(host),
+    lost.map(absence => NewAlert {
+      device: absence.departure.device,
+      hub: absence.departure.hub,
+      port: absence.departure.port,
+      missing_since: absence.left_at,
+    }),
+  )
+  tx.log_after_commit("host {host.id} is missing {lost.size} devices after a storm")
+}
+
+data NewAlert is Row { device: Text, hub: Text?, port: Port?, missing_since: Moment }
+
+// Any other device was unplugged while things were calm. A hub that loses power for long only
+// reports its reset when it's back, so its devices count however long ago they left.
+fn Absence.is_due_to_storm(self, since: Moment, current: tree.Tree) -> Bool {
+  @left_at >= since
+    or (@departure.left_with_hub and @departure.hub is some(hub) and current.has(hub))
+}
