@@ -1,15 +1,20 @@
 // The alerts that technicians see. storms.stet raises them.
+import error
 import json { Json }
 import sql { Row }
-import server/db { Page }
+import server/db { Page, Tx }
 import server/http
 import server/owned
 import server/verbs { Verbs }
 import ./access { Technician }
 
-pub fn add_routes(edit router: http.Router<Text>) { router.read("GET /alerts", list_alerts) }
+pub fn add_routes(edit router: http.Router<Text>) {
+  router.read("GET /alerts", list_alerts)
+  router.change("POST /alerts/:id/acknowledge", acknowledge)
+}
 
-// `hub` and `port` say where the device was.
+// `hub` and `port` say where the device was. An alert is open until the device returns, or a
+// technician acknowledges it.
 data Alert is Json, Row {
   id: Int,
   host_id: Int,
@@ -18,8 +23,30 @@ data Alert is Json, Row {
   port: Int?,
   missing_since: Moment,
   raised_at: Moment,
+  returned_at: Moment?,
+  acknowledged_at: Moment?,
+  acknowledged_by: Text?,
 }
 
-fn list_alerts(technician: Technician, paging: owned.Wanted<100>) -> Page<Alert> {
-  db.page<Alert>(access.all_alerts(technician), "id desc", paging.page())
+type Scope = open | all
+data Filter is http.Query { show: Scope = :open, host_id: Int? = none }
+
+fn list_alerts(technician: Technician, filter: Filter, paging: owned.Wanted<100>) -> Page<Alert> {
+  var rows = access.all_alerts(technician).read_only()
+  if filter.show is :open {
+    rows = rows.where("returned_at is null and acknowledged_at is null")
+  }
+
+  if filter.host_id is some(host_id) { rows = rows.where("host_id = {host_id}") }
+  db.page<Alert>(rows, "id desc", paging.page())
+}
+
+// The first technician to do this is the one who's recorded.
+fn acknowledge(technician: Technician, edit tx: Tx, id: Int) -> Alert {
+  error.found(tx.execute_one<Alert>("""
+    update {access.all_alerts(technician)}
+    set acknowledged_at = coalesce(acknowledged_at, now()),
+      acknowledged_by = coalesce(acknowledged_by, {technician.id})
+    where id = {id} returning *
+    """))
 }

@@ -103,5 +103,17 @@ pub Migrations is db.Schema {
           raised_at timestamptz not null default now())
         """,
     ),
+    db.step(
+      "close_alerts",
+      """
+        alter table alert
+          add column returned_at timestamptz,
+          add column acknowledged_at timestamptz,
+          add column acknowledged_by text;
+        create unique index alert_still_missing on alert (host_id, device) where returned_at is null;
+        create index alert_open on alert (id) where returned_at is null and acknowledged_at is null;
+        create index alert_by_host on alert (host_id, id)
+        """,
+    ),
   ]
 }

@@ -22,6 +22,10 @@ pub fn follow(edit tx: Tx, host: HostAccess, made: [Change]) {
     made.filter(change => change.kind is :attached).map(change => change.device)
   if not attached.is_empty() {
     tx.execute("delete from {access.absences(host)} where device = any({attached})")
+    tx.execute("""
+      update {access.alerts(host)} set returned_at = now()
+      where returned_at is null and device = any({attached})
+      """)
   }
 
   _ = tx.insert_all(access.absences(host), departures(made, Set.of(attached)))
@@ -44,6 +48,9 @@ fn departures(made: [Change], attached: Set<Text>) -> List<Departure> {
     left_with_hub: change.hub is some(hub) and names.has(hub),
   })
 }
+
+// Ends the host's storm, if it has one, with no alerts.
+pub fn call_off(edit tx: Tx, host: HostAccess) { tx.execute("delete from {access.storms(host)}") }
 
 pub fn run() { access.storm_times().when_due_as_owner(settle) }
 

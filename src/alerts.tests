@@ -1,0 +1,56 @@
+import keys { KeyChecks }
+import server/scenarios { anonymous, wait }
+import ./lab { on, with_server }
+
+with scenarios
+with Keys, KeyChecks = lab.database_keys()
+
+test "an alert closes when its device returns to that host, and a second loss has its own" {
+  with_server(() => {
+    admin = lab.log_in("admin")
+    agents = [lab.add_bench(admin), lab.add_bench(admin, "bench-2")]
+    for agent in agents { _ = lab.reset(agent, "a", 1) }
+    wait(62s)
+    expect lab.alerted(admin) == "disk disk"
+
+    _ = lab.notify(agents[0], [on("root", 3, "disk", 4)])
+    expect lab.alerted(admin, "?host_id=1") == "" and lab.alerted(admin, "?host_id=2") == "disk"
+    expect admin.get("/alerts?show=all&host_id=1").contains("returned_at")
+
+    _ = lab.notify(agents[0], [on("root", 2, "mouse", 5, generation: 1)])
+    wait(62s)
+    expect lab.alerted(admin, "?host_id=1") == "disk a"
+    expect lab.alerted(admin, "?host_id=1&show=all") == "disk a disk"
+  })
+}
+
+test "an acknowledged alert stays closed through the next storm" {
+  with_server(() => {
+    admin = lab.log_in("admin")
+    (ann, agent) = (lab.add_technician(admin, "ann"), lab.add_bench(admin))
+    _ = lab.reset(agent, "a", 1)
+    wait(62s)
+    path = "/alerts/{ann.get("/alerts").int_at("items.0.id")}/acknowledge"
+    for client in [agent, anonymous()] { expect client.post(path, "").status() == 401 }
+    expect ann.post("/alerts/99/acknowledge", "").status() == 404
+
+    ann_id = admin.get("/technicians").text_at("items.1.id")
+    for client in [ann, admin] {
+      expect client.post(path, "").text_at("acknowledged_by") == ann_id
+    }
+
+    _ = lab.reset(agent, "a", 2)
+    wait(62s)
+    expect lab.alerted(ann) == "" and lab.alerted(ann, "?show=all") == "disk"
+  })
+}
+
+test "a host that's retired during a storm raises no alert" {
+  with_server(() => {
+    admin = lab.log_in("admin")
+    _ = lab.reset(lab.add_bench(admin), "root", 1)
+    expect admin.post("/hosts/1/retire", "").status() == 200
+    wait(62s)
+    expect lab.alerted(admin) == ""
+  })
+}
