@@ -12,7 +12,8 @@ import ./storms
 import ./topology { Topology }
 
 pub fn add_routes(edit router: http.Router<Text>) {
-  options = http.Options { ..access.for_agents, max_body: 1 << 20 }
+  // Each reset looks through its host's devices, so 1,000 of them on a full host take seconds.
+  options = http.Options { ..access.for_agents, max_body: 1 << 20, cpu: 10s }
   router.with(options, group => group.change("POST /uploads", upload))
 }
 
