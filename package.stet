@@ -8,3 +8,9 @@ limits src/main.stet
   // One file says which rows a statement can reach. Plain SQL can reach any (stet doc POSTGRES).
   only src/access may use server/tables
   nobody may use db.unchecked
+  only src/access may use owned.any_tenant, owned.Whole.shared
+
+  // One module saves and loads a topology, and one manages the agents' keys.
+  only src/storage may use src/access.hubs, src/access.reports, src/access.sightings
+  only src/uploads may use src/storage.update
+  only src/hosts may use api_keys_sql.device_key_rights, api_keys_sql.revoke_device_keys

@@ -76,7 +76,7 @@ fn settle(host: HostAccess, edit tx: Tx, _host_id: Str) {
       missing_since: absence.left_at,
     }),
   )
-  tx.log_after_commit("host {host.id} is missing {lost.size} devices after a storm")
+  tx.log_after_commit("a storm on host {host.id} has settled, and devices are missing: {lost.size}")
 }
 
 data NewAlert is Row { device: Text, hub: Text?, port: Port?, missing_since: Moment }
