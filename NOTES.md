@@ -27,7 +27,7 @@
 - A port that's reported to hold a root hub is shown as empty.
 - A hub's notifications are kept if they overtake its declaration, and show once it's declared and attached. One for a port that it turns out not to have never shows.
 - The last declaration of a hub to arrive wins, so a wrong count can be corrected.
-- A hub that's unplugged or moved with no reset keeps its devices, which show again when it does.
+- A hub that's unplugged or moved with no reset keeps its devices, which show again when it does. Those that were reported before a reset of a hub that's now above them have to be reported again.
 - A malformed message gets its whole upload a 400, and nothing in it is applied.
 - A host may have 20,000 hubs, reported ports and seen devices in all. An upload that would pass that gets 409 `host_full`. A hub's reset frees its ports and the devices last seen on them.
 - The history has each upload's net change, timed by its arrival. So a device that comes and goes in one upload isn't in it. Nothing in it is ever deleted.

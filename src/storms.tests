@@ -1,4 +1,5 @@
 import keys { KeyChecks }
+import sim
 import server/scenarios { anonymous, kill, start, wait }
 import ./lab { on, with_server }
 
@@ -86,5 +87,22 @@ test "an upload that's sent again after a fault is recorded and alerted once" {
     expect lab.alerted(admin) == "disk"
     expect lab.column(admin.get("/hosts/1/history?device=disk"), "items", "kind")
       == "detached attached"
+  })
+}
+
+test "a device that returns just as the storm settles is left with no open alert" {
+  set_time_limit(120s)
+  with_server(() => {
+    admin = lab.log_in("admin")
+    agent = lab.add_bench(admin)
+    _ = lab.reset(agent, "a", 1)
+    wait(59_900ms)
+    simulate(only: [], () => {
+      wait(50ms * Sim.below(14))
+      expect lab.notify(agent, [on("a", 1, "disk", 4, generation: 1)]).status() == 200
+      wait(2s)
+    })
+
+    expect lab.alerted(admin) == ""
   })
 }
