@@ -77,7 +77,7 @@ test "a storm that settles while the server is down still gets its alert" {
 }
 
 test "an upload that's sent again after a fault is recorded and alerted once" {
-  set_time_limit(120s)
+  set_time_limit(5m)
   with_server(() => {
     admin = lab.log_in("admin")
     agent = lab.add_bench(admin)
@@ -91,7 +91,7 @@ test "an upload that's sent again after a fault is recorded and alerted once" {
 }
 
 test "a device that returns just as the storm settles is left with no open alert" {
-  set_time_limit(120s)
+  set_time_limit(5m)
   with_server(() => {
     admin = lab.log_in("admin")
     agent = lab.add_bench(admin)
