@@ -52,6 +52,9 @@ pub fn main() {
   account.reserve_hash_memory()
 
   var opened = db.open_from_settings(db.all_serializable())
+
+  // An upload's transaction is idle while its messages are applied, which a busy machine prolongs.
+  opened.idle_transaction_timeout = uploads.cpu_limit * 2
   opened.migrate<database.Migrations>()
   with Db = opened {
     members.add_admin_from_env("ADMIN_NAME", "ADMIN_PASSWORD", access.accounts, access.admin_role)

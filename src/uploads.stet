@@ -11,9 +11,11 @@ import ./storage
 import ./storms
 import ./topology { Topology }
 
+// Each reset looks through its host's devices, so 1,000 of them on a full host take seconds.
+pub const cpu_limit = 10s
+
 pub fn add_routes(edit router: http.Router<Text>) {
-  // Each reset looks through its host's devices, so 1,000 of them on a full host take seconds.
-  options = http.Options { ..access.for_agents, max_body: 1 << 20, cpu: 10s }
+  options = http.Options { ..access.for_agents, max_body: 1 << 20, cpu: cpu_limit }
   router.with(options, group => group.change("POST /uploads", upload))
 }
 
