@@ -18,10 +18,12 @@
 5. A device that a storm took and that stays missing gets one alert. One that came back in time gets none.
 6. An agent changes only its own host's tree, and a retired host's key does nothing.
 7. Only a technician who is signed in sees trees, history or alerts.
+8. A reset or a notification that was taken changes nothing when it's sent again, whatever came between.
 
 ## Other rules
 
-- A device that two ports claim is on the one with the higher sequence number. If it then leaves that port, it doesn't return to the other.
+- A device that two ports claim is on the one with the higher sequence number. If it then leaves that port, or that port's hub resets, it doesn't return to the other, even if the other's news arrives late or again.
+- Of the devices that their own hub's reset took, a host remembers the 1,000 with the highest numbers, and any that an earlier port still reports. Old news of any other counts as new.
 - If an agent uses one number twice, names and port numbers break the tie, and a device beats an empty port.
 - Hubs that are reported to be below each other are all left out of the tree until later news breaks the loop. Refusing the last report would lose it when two hubs really swap places.
 - A port that's reported to hold a root hub is shown as empty.

@@ -99,6 +99,14 @@ Sightings is tables.OfTenant {
   tenant_column = "host_id"
 }
 
+pub type Losses {}
+
+Losses is tables.OfTenant {
+  Tenant = LabHost
+  name = "loss"
+  tenant_column = "host_id"
+}
+
 pub type Changes {}
 
 Changes is tables.OfTenant {
@@ -134,6 +142,7 @@ Alerts is tables.OfTenant {
 pub fn hubs(host: HostAccess) -> sql.Writable<Hubs> { Hubs.writable(host) }
 pub fn reports(host: HostAccess) -> sql.Writable<Reports> { Reports.writable(host) }
 pub fn sightings(host: HostAccess) -> sql.Writable<Sightings> { Sightings.writable(host) }
+pub fn losses(host: HostAccess) -> sql.Writable<Losses> { Losses.writable(host) }
 pub fn changes(host: HostAccess) -> sql.Writable<Changes> { Changes.writable(host) }
 pub fn storms(host: HostAccess) -> sql.Writable<Storms> { Storms.writable(host) }
 pub fn absences(host: HostAccess) -> sql.Writable<Absences> { Absences.writable(host) }

@@ -54,3 +54,23 @@ test "a host that's retired during a storm raises no alert" {
     expect lab.alerted(admin) == ""
   })
 }
+
+test "old news of a device's earlier port doesn't bring it back, or close its alert" {
+  with_server(() => {
+    admin = lab.log_in("admin")
+    agent = lab.add_bench(admin)
+    (earlier, is_repeat) = (on("root", 3, "disk", 4), each(true, false))
+    if is_repeat { _ = lab.notify(agent, [earlier]) }
+    _ = lab.notify(agent, [on("a", 2, "disk", 5)])
+    _ = lab.reset(agent, "a", 1)
+    wait(62s)
+    expect lab.alerted(admin) == "disk"
+
+    expect lab.notify(agent, [earlier]).text_at("notifications.0")
+      == if is_repeat { "superseded" } else { "applied" }
+    expect lab.devices(admin) == "root a mouse" and lab.alerted(admin) == "disk"
+
+    _ = lab.notify(agent, [on("root", 3, "disk", 6)])
+    expect lab.devices(admin) == "root a mouse disk" and lab.alerted(admin) == ""
+  })
+}

@@ -115,5 +115,17 @@ pub Migrations is db.Schema {
         create index alert_by_host on alert (host_id, id)
         """,
     ),
+    // A build that doesn't know this table only goes back to forgetting what a reset took.
+    db.step(
+      "create_loss",
+      """
+        create table loss (
+          host_id bigint not null references host,
+          device text not null,
+          hub text not null,
+          sequence bigint not null,
+          primary key (host_id, device))
+        """,
+    ).ignorable(),
   ]
 }

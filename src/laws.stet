@@ -49,6 +49,7 @@ fn after(start: Topology, first: Notification, second: Notification) -> Topology
 // The same as `==`, but entry by entry, which suits a proof.
 spec fn is_same(one: Topology, other: Topology) -> Bool {
   (every device: Name { one.sightings.get(device) == other.sightings.get(device) })
+    and (every device: Name { one.losses.get(device) == other.losses.get(device) })
     and (every hub: Name {
       every port: Port { one.report_on(hub, port) == other.report_on(hub, port) }
     })
@@ -74,6 +75,7 @@ pub fn order_does_not_matter(
     forward.sightings.get(device) == backward.sightings.get(device)
   }
 
+  prove every device: Name { forward.losses.get(device) == backward.losses.get(device) }
   prove every hub: Name {
     every port: Port {
       forward.report_on(hub, port) == backward.report_on(hub, port)

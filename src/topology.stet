@@ -8,6 +8,7 @@ import ./messages { Declaration, Generation, Name, Notification, Outcome, Port, 
 pub type Topology {
   pub readonly hubs: Map<Name, Hub> = Map(),
   pub readonly sightings: Map<Name, Sighting> = Map(),
+  pub readonly losses: Map<Name, Loss> = Map(),
 }
   // A generation never falls, so what's stale stays stale.
   claim every method {
@@ -51,11 +52,19 @@ fn Sighting.is_later_than(self, other: Sighting) -> Bool {
   @port > other.port
 }
 
+// What's left of a sighting once its hub has reset. Other hubs' news of the device only counts if
+// it has a higher number. The hub's own is later whatever its number, since its generation is.
+pub data Loss is Row { hub: Name, sequence: Sequence }
+
 pub fn Topology.new() -> Topology { Topology {} }
 
 // For a topology that was saved earlier.
-pub fn restore(take hubs: Map<Name, Hub>, take sightings: Map<Name, Sighting>) -> Topology {
-  Topology { hubs, sightings }
+pub fn restore(
+  take hubs: Map<Name, Hub>,
+  take sightings: Map<Name, Sighting>,
+  take losses: Map<Name, Loss>,
+) -> Topology {
+  Topology { hubs, sightings, losses }
 }
 
 pub fn Topology.is_root(self, hub: Str) -> Bool { @hubs.get(hub)?.is_root else false }
@@ -92,6 +101,10 @@ pub fn Topology.reset(edit self, reset: Reset) -> Outcome {
   below = @devices_below(reset.hub)
   for device, edit sighting in @sightings {
     if below.has(device) { sighting.is_cut_off = true }
+    if sighting.hub == reset.hub {
+      sequence = max(sighting.sequence, @losses.get(device)?.sequence else 0)
+      @losses[device] = Loss { hub: reset.hub, sequence }
+    }
   }
 
   @sightings.retain((_, sighting) => sighting.hub != reset.hub)
@@ -139,7 +152,7 @@ fn Topology.refusal_of(self, news: Notification) -> Outcome? {
 fn Topology.merge(edit self, news: Notification) -> Outcome {
   claim result is :applied | :superseded
   claim keeps_later_report(old self, news, self) and keeps_later_sighting(old self, news, self)
-  claim keeps_lower_sequence(old self, news, self)
+  claim keeps_lower_sequence(old self, news, self) and keeps_later_loss(old self, news, self)
   claim every hub: Name {
     @generation_of(hub) == (old self).generation_of(hub)
       and @is_root(hub) == (old self).is_root(hub)
@@ -153,8 +166,12 @@ fn Topology.merge(edit self, news: Notification) -> Outcome {
 
 fn Topology.record_sighting(edit self, news: Notification) {
   device = news.device else return
-  sighting = Sighting { hub: news.hub, port: news.port, sequence: news.sequence }
+  if @losses.get(device) is some(loss) {
+    if news.sequence <= loss.sequence and news.hub != loss.hub { return }
+    if news.sequence > loss.sequence { _ = @losses.swap_remove(device) }
+  }
 
+  sighting = Sighting { hub: news.hub, port: news.port, sequence: news.sequence }
   if @sightings.get(device) is some(known) and not sighting.is_later_than(known) { return }
   @sightings[device] = sighting
 }
@@ -168,6 +185,21 @@ fn Hub.record(edit self, news: Notification) -> Outcome {
 
   @reports[news.port] = report
   :applied
+}
+
+// Keeps the `count` losses with the highest numbers, and any whose device a port still reports.
+pub fn Topology.forget_old_losses(edit self, count: Size) {
+  if @losses.size <= count { return }
+
+  by_age = @losses.keys().sorted_by(device => (@losses[device].sequence, device[..]))
+  var kept = Set.of(by_age.last_items(count))
+  for _, hub in @hubs {
+    for _, report in hub.reports {
+      if report.device is some(device) { kept.add(device) }
+    }
+  }
+
+  @losses.retain((device, _) => kept.has(device))
 }
 
 // ## What a merge does, for the proofs in laws.stet
@@ -189,8 +221,22 @@ spec fn keeps_later_sighting(before: Topology, news: Notification, now: Topology
   every device: Name {
     known = before.sightings.get(device)
     is_kept = known is some(other) and not sighting.is_later_than(other)
-    is_replaced = news.device == device and not is_kept
+    is_replaced = news.device == device and not is_kept and not predates_loss(before, news, device)
     now.sightings.get(device) == if is_replaced { some(sighting) } else { known }
+  }
+}
+
+spec fn predates_loss(topology: Topology, news: Notification, device: Name) -> Bool {
+  topology.losses.get(device) is some(loss)
+    and loss.hub != news.hub
+    and news.sequence <= loss.sequence
+}
+
+spec fn keeps_later_loss(before: Topology, news: Notification, now: Topology) -> Bool {
+  every device: Name {
+    known = before.losses.get(device)
+    is_found = news.device == device and known is some(loss) and news.sequence > loss.sequence
+    now.losses.get(device) == if is_found { none } else { known }
   }
 }
 

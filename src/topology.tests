@@ -1,4 +1,5 @@
 import ./lab { on }
+import ./steps { Step }
 
 fn with_root() -> Topology {
   var topology = Topology {}
@@ -55,4 +56,35 @@ test "an impossible notification changes nothing" {
   expect topology.notify(on("root", 4, "root", 2, generation: 1)) == :own_parent
   expect topology == with_root()
   expect topology.notify(on("root", 4, "disk", 3)) == :applied
+}
+
+test "only the latest losses are kept, and those whose device a port still reports" {
+  var topology = with_root()
+  _ = topology.notify(on("root", 1, "disk", 1))
+  for at, device in ["disk", "mouse", "phone", "camera"] {
+    _ = topology.notify(on("a", 1, device, 2 + at))
+  }
+
+  _ = topology.reset(Reset { hub: "a", generation: 1 })
+  topology.forget_old_losses(4)
+  expect topology.losses.size == 4
+  topology.forget_old_losses(1)
+  expect topology.losses.keys().sorted() == ["camera", "disk"]
+
+  _ = topology.notify(on("root", 2, "camera", 6))
+  expect topology.losses.keys() == ["disk"]
+}
+
+test "no reset or notification changes anything when it's sent again" (taken: List<Step>) {
+  var topology = Topology()
+  for hub in steps.Device.all { topology.declare(Declaration { hub: hub.text, ports: 3 }) }
+  messages = taken.filter(step => step is not :declare(_, _, _))
+  for at, message in messages {
+    message.apply_to(edit topology)
+    before = copy topology
+    for earlier in messages[..at + 1] {
+      earlier.apply_to(edit topology)
+      expect topology == before
+    }
+  }
 }

@@ -47,6 +47,22 @@ test "a device that has moved doesn't return to its first port when the second r
   expect drawn(topology) == "root.1=a"
 }
 
+test "nor does it return when the news of its first port arrives late, or again" {
+  (first, second) = (on("a", 1, "disk", 3), on("b", 1, "disk", 5))
+  var topology = after([on("root", 1, "a", 1), on("root", 2, "b", 2), second])
+  if each(true, false) { topology.hear([first]) }
+  _ = topology.reset(Reset { hub: "b", generation: 1 })
+  topology.hear([first])
+  expect drawn(topology) == "root.1=a root.2=b"
+
+  // Even where the hub that reset starts its numbers again.
+  topology.hear([on("b", 2, "disk", 1, generation: 1), first])
+  expect drawn(topology) == "b.2=disk root.1=a root.2=b"
+  _ = topology.reset(Reset { hub: "b", generation: 2 })
+  topology.hear([first])
+  expect drawn(topology) == "root.1=a root.2=b"
+}
+
 test "two hubs can swap places, though they're below each other until all the news is in" {
   var topology = after([on("root", 1, "a", 1), on("a", 1, "b", 2), on("b", 1, "a", 4)])
   expect drawn(topology) == ""

@@ -1,6 +1,7 @@
 import keys { KeyChecks }
 import tasks
 import server/scenarios { anonymous, kill, start }
+import server/test_db
 import ./lab { on, with_server }
 
 with scenarios
@@ -83,5 +84,22 @@ test "uploads that race each other are all kept" {
       simulate(only: [], () => tasks.map_index(4, i => lab.notify(agent, [news[i]]).status()))
     expect statuses == [200, 200, 200, 200]
     expect lab.devices(admin) == "root a camera watch mouse"
+  })
+}
+
+test "a host remembers only so many of the devices that resets have taken" {
+  with_server(() => {
+    agent = lab.add_bench(lab.log_in("admin"))
+    for generation in 0..2 {
+      news = List.filled_by(600, i => {
+        sequence = 10 + 600 * generation + i
+        on("a", 1, "device {sequence}", sequence, generation)
+      })
+
+      expect lab.notify(agent, news).status() == 200
+    }
+
+    _ = lab.reset(agent, "a", 2)
+    expect test_db.rows("select count(*), min(sequence) from loss") == [["1000", "210"]]
   })
 }

@@ -140,6 +140,16 @@ def fullest_host(admin):
     wait_until(lambda: len(open_alerts(admin, f"host_id={host_id}")) == len(names) - 1)
 
 
+def passing_devices(admin):
+    """More devices pass through one port than a host has rows for, and its resets free them."""
+    host_id, key = add_host(admin, "busy")
+    ok("POST", "/uploads", key, {"hubs": [{"hub": "root", "ports": 1, "is_root": True}]})
+    for start in range(0, 22_000, 1_000):
+        news = [on("root", 1, f"device{i}", i, start) for i in range(start, start + 1_000)]
+        ok("POST", "/uploads", key, {"notifications": news})
+    assert [each["device"] for each in tree(admin, host_id)] == ["root", "device21999"]
+
+
 settings = {**os.environ, "ADMIN_NAME": "admin", "ADMIN_PASSWORD": PASSWORD, "SETTLE_TIME": "5s"}
 servers = [subprocess.Popen([os.environ["PROGRAM"]], env={**settings, "PORT": str(port)}) for port in PORTS]
 try:
@@ -148,6 +158,7 @@ try:
     storm_everywhere(admin)
     crowd_on_one_host(admin)
     fullest_host(admin)
+    timed("22,000 devices on one port", lambda: passing_devices(admin))
 finally:
     for server in servers:
         server.terminate()
