@@ -18,7 +18,7 @@
 5. A device that a storm took and that stays missing gets one alert. One that came back in time gets none.
 6. An agent changes only its own host's tree, and a retired host's key does nothing.
 7. Only a technician who is signed in sees trees, history or alerts.
-8. A reset or a notification that was taken changes nothing when it's sent again, whatever came between.
+8. An upload changes nothing when it's sent again, whatever resets and notifications came between.
 
 ## Other rules
 
@@ -28,7 +28,7 @@
 - Hubs that are reported to be below each other are all left out of the tree until later news breaks the loop. Refusing the last report would lose it when two hubs really swap places.
 - A port that's reported to hold a root hub is shown as empty.
 - A hub's notifications are kept if they overtake its declaration, and show once it's declared and attached. One for a port that it turns out not to have never shows.
-- The last declaration of a hub to arrive wins, so a wrong count can be corrected.
+- The last declaration of a hub to arrive wins, so a wrong count can be corrected. A repeat of the wrong one undoes that.
 - A hub that's unplugged or moved with no reset keeps its devices, which show again when it does. Those that were reported before a reset of a hub that's now above them have to be reported again.
 - A malformed message gets its whole upload a 400, and nothing in it is applied.
 - A host may have 20,000 hubs, reported ports and seen devices in all. An upload that would pass that gets 409 `host_full`. A hub's reset frees its ports and the devices last seen on them.

@@ -19,7 +19,6 @@ pub fn apply(edit known: Topology, sent: Upload) -> Receipt {
   claim result.resets.size == sent.resets.size
   claim result.notifications.size == sent.notifications.size
   claim every hub: Name { known.generation_of(hub) >= (old known).generation_of(hub) }
-  claim every reset in sent.resets { known.generation_of(reset.hub) >= reset.generation }
 
   // A notification is called stale if its hub had reset, or does in this upload's `resets`.
   claim every at, news in sent.notifications {
@@ -37,6 +36,14 @@ pub fn apply(edit known: Topology, sent: Upload) -> Receipt {
 
   claim has_only_current_reports(old known, sent.notifications, known)
 
+  // Nothing is left out, and nothing is taken twice.
+  claim has_taken(known, sent) and known.has_heard_all_of(old known)
+  claim if has_taken(old known, sent) {
+    known.is_same_as(old known)
+      and not result.resets.has(:applied)
+      and not result.notifications.has(:applied)
+  }
+
   declare_all(edit known, sent.hubs)
   resets = reset_all(edit known, sent.resets)
   notifications = notify_all(edit known, sent.notifications)
@@ -44,10 +51,12 @@ pub fn apply(edit known: Topology, sent: Upload) -> Receipt {
 }
 
 fn declare_all(edit known: Topology, declarations: [Declaration]) {
-  claim has_same_news(old known, known)
+  claim known.has_same_news_as(old known) and known.has_heard_all_of(old known)
+  claim keeps_last_declarations(old known, declarations, known)
 
-  for declaration in declarations {
-    invariant has_same_news(old known, known)
+  for at, declaration in declarations {
+    invariant known.has_same_news_as(old known) and known.has_heard_all_of(old known)
+    invariant keeps_last_declarations(old known, declarations[..at], known)
 
     known.declare(declaration)
   }
@@ -56,15 +65,23 @@ fn declare_all(edit known: Topology, declarations: [Declaration]) {
 fn reset_all(edit known: Topology, resets: [Reset]) -> List<Outcome> {
   claim result.size == resets.size
   claim every hub: Name { known.generation_of(hub) >= (old known).generation_of(hub) }
-  claim every reset in resets { known.generation_of(reset.hub) >= reset.generation }
+  claim has_taken_resets(known, resets)
   claim has_only_current_reports(old known, [], known)
+  claim known.is_declared_as(old known) and known.has_heard_all_of(old known)
+  claim if has_taken_resets(old known, resets) {
+    identical(known, old known) and not result.has(:applied)
+  }
 
   var outcomes = List<Outcome>()
   for at, reset in resets {
     invariant outcomes.size == at
     invariant every hub: Name { known.generation_of(hub) >= (old known).generation_of(hub) }
-    invariant every done in resets[..at] { known.generation_of(done.hub) >= done.generation }
+    invariant has_taken_resets(known, resets[..at])
     invariant has_only_current_reports(old known, [], known)
+    invariant known.is_declared_as(old known) and known.has_heard_all_of(old known)
+    invariant if has_taken_resets(old known, resets) {
+      identical(known, old known) and not outcomes.has(:applied)
+    }
 
     outcomes.push(known.reset(reset))
   }
@@ -77,6 +94,11 @@ fn notify_all(edit known: Topology, notifications: [Notification]) -> List<Outco
   claim every hub: Name { known.generation_of(hub) >= (old known).generation_of(hub) }
   claim every i in 0..result.size { is_fair(old known, notifications[i], result[i], known) }
   claim has_only_current_reports(old known, notifications, known)
+  claim known.is_declared_as(old known) and known.has_heard_all_of(old known)
+  claim has_taken_news(known, notifications)
+  claim if has_taken_news(old known, notifications) {
+    known.is_same_as(old known) and not result.has(:applied)
+  }
 
   var outcomes = List<Outcome>()
   for at, news in notifications {
@@ -84,6 +106,11 @@ fn notify_all(edit known: Topology, notifications: [Notification]) -> List<Outco
     invariant every hub: Name { known.generation_of(hub) >= (old known).generation_of(hub) }
     invariant every i in 0..at { is_fair(old known, notifications[i], outcomes[i], known) }
     invariant has_only_current_reports(old known, notifications, known)
+    invariant known.is_declared_as(old known) and known.has_heard_all_of(old known)
+    invariant has_taken_news(known, notifications[..at])
+    invariant if has_taken_news(old known, notifications) {
+      known.is_same_as(old known) and not outcomes.has(:applied)
+    }
 
     outcomes.push(known.notify(news))
   }
@@ -121,14 +148,34 @@ spec fn is_fair(before: Topology, news: Notification, outcome: Outcome, now: Top
   }
 }
 
-spec fn has_same_news(one: Topology, other: Topology) -> Bool {
-  (every device: Name { one.sightings.get(device) == other.sightings.get(device) })
-    and (every device: Name { one.losses.get(device) == other.losses.get(device) })
-    and (every hub: Name {
-      every port: Port { one.report_on(hub, port) == other.report_on(hub, port) }
-    })
-    and every hub: Name {
-      one.generation_of(hub) == other.generation_of(hub)
-        and one.hubs.get(hub)?.first_sequence == other.hubs.get(hub)?.first_sequence
-    }
+pub spec fn has_taken(known: Topology, sent: Upload) -> Bool {
+  keeps_last_declarations(known, sent.hubs, known)
+    and has_taken_resets(known, sent.resets)
+    and has_taken_news(known, sent.notifications)
+}
+
+pub spec fn keeps_last_declarations(before: Topology, sent: [Declaration], now: Topology) -> Bool {
+  every hub: Name {
+    last = last_declaration(sent, hub)
+    now.hubs.get(hub)?.ports
+        == (if last is some(it) { some(it.ports) } else { before.hubs.get(hub)?.ports })
+      and now.is_root(hub) == (last?.is_root else before.is_root(hub))
+  }
+}
+
+pub spec fn last_declaration(sent: [Declaration], hub: Name) -> Declaration? {
+  last = try sent.last()
+  if last.hub == hub { last } else { last_declaration(sent[..sent.size - 1], hub) }
+}
+
+spec fn has_taken_resets(known: Topology, sent: [Reset]) -> Bool {
+  every reset in sent { known.generation_of(reset.hub) >= reset.generation }
+}
+
+spec fn has_taken_news(known: Topology, sent: [Notification]) -> Bool {
+  every news in sent { known.has_heard(news) or is_impossible(known, news) }
+}
+
+spec fn is_impossible(known: Topology, news: Notification) -> Bool {
+  news.device == news.hub or (known.hubs.get(news.hub)?.ports is some(count) and news.port > count)
 }

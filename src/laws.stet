@@ -1,5 +1,6 @@
 // The rules of NOTES.md that are about whole trees, or that compare two runs. Nothing calls these.
 // They're stated without the tree's own helpers, so that a slip in one of those breaks a proof.
+import ./intake { Upload }
 import ./messages { Name, Notification, Port, Reset }
 import ./topology { Topology }
 import ./tree { Place, Tree }
@@ -46,21 +47,6 @@ fn after(start: Topology, first: Notification, second: Notification) -> Topology
   topology
 }
 
-// The same as `==`, but entry by entry, which suits a proof.
-spec fn is_same(one: Topology, other: Topology) -> Bool {
-  (every device: Name { one.sightings.get(device) == other.sightings.get(device) })
-    and (every device: Name { one.losses.get(device) == other.losses.get(device) })
-    and (every hub: Name {
-      every port: Port { one.report_on(hub, port) == other.report_on(hub, port) }
-    })
-    and every hub: Name {
-      one.is_root(hub) == other.is_root(hub)
-        and one.generation_of(hub) == other.generation_of(hub)
-        and one.hubs.get(hub)?.ports == other.hubs.get(hub)?.ports
-        and one.hubs.get(hub)?.first_sequence == other.hubs.get(hub)?.first_sequence
-    }
-}
-
 pub fn order_does_not_matter(
   start: Topology,
   one: Notification,
@@ -86,7 +72,7 @@ pub fn order_does_not_matter(
     forward.hubs.get(hub)?.first_sequence == backward.hubs.get(hub)?.first_sequence
   }
 
-  proof_only(is_same(forward, backward))
+  proof_only(forward.is_same_as(backward))
 }
 
 // So `order_does_not_matter` also covers two notifications that both bring news of one reset.
@@ -116,6 +102,42 @@ pub fn higher_number_wins(start: Topology, news: Notification) -> Bool {
     is_taken
   } else {
     news.sequence == known.sequence or now == known
+  }
+}
+
+// Whatever uploads come between, unless one of them corrects a hub's declaration.
+pub fn sending_again_changes_nothing(
+  start: Topology,
+  sent: Upload,
+  between: [Upload],
+) -> ProofOnly<Bool> {
+  claim result
+
+  var topology = copy start
+  _ = intake.apply(edit topology, sent)
+  first = copy topology
+  for other in between {
+    invariant topology.has_heard_all_of(first)
+    invariant every hub: Name { topology.generation_of(hub) >= first.generation_of(hub) }
+
+    _ = intake.apply(edit topology, other)
+  }
+
+  before = copy topology
+  receipt = intake.apply(edit topology, sent)
+  proof_only(
+    if not is_corrected(first, before) {
+      topology.is_same_as(before)
+        and not receipt.resets.has(:applied)
+        and not receipt.notifications.has(:applied)
+    }
+  )
+}
+
+spec fn is_corrected(before: Topology, now: Topology) -> Bool {
+  any hub: Name {
+    before.hubs.get(hub)?.ports is some(count)
+      and (now.hubs.get(hub)?.ports != count or now.is_root(hub) != before.is_root(hub))
   }
 }
 
@@ -163,7 +185,7 @@ proof fn stays_detached(
 }
 
 pub proof fn equal_topologies_place_alike(one: Topology, other: Topology, device: Name) {
-  require is_same(one, other)
+  require one.is_same_as(other)
   claim tree.of(one).places.get(device) == tree.of(other).places.get(device)
 
   is_placed_alike(one, other, tree.of(one).places, tree.of(other).places, device)
@@ -177,7 +199,7 @@ proof fn is_placed_alike(
   those: Map<Name, Place>,
   device: Name,
 ) {
-  require is_same(one, other) and tree.is_complete(one, these) and tree.is_complete(other, those)
+  require one.is_same_as(other) and tree.is_complete(one, these) and tree.is_complete(other, those)
   decreases these.get(device)?.depth else 0
   claim if these.has(device) { those.get(device) == these.get(device) }
 

@@ -14,6 +14,8 @@ pub type Topology {
   claim every method {
     every hub: Name { @generation_of(hub) >= (old self).generation_of(hub) }
   }
+  // No later news undoes that a notification has been heard.
+  claim every method except [forget_old_losses] { @has_heard_all_of(old self) }
 
 pub data Hub {
   // This is none until the hub is declared, since its notifications may overtake that.
@@ -89,10 +91,12 @@ pub fn Topology.reset(edit self, reset: Reset) -> Outcome {
       and every port: Port { @report_on(reset.hub, port) is none }
   }
 
-  claim @hubs.get(reset.hub)?.ports == (old @hubs).get(reset.hub)?.ports
+  claim @is_declared_as(old self)
   claim every other: Name {
     other == reset.hub or identical(@hubs.get(other), (old @hubs).get(other))
   }
+
+  claim if result is :applied { has_lost_devices(old self, reset.hub, self) }
 
   current = @generation_of(reset.hub)
   if reset.generation < current { return :stale }
@@ -101,18 +105,33 @@ pub fn Topology.reset(edit self, reset: Reset) -> Outcome {
   below = @devices_below(reset.hub)
   for device, edit sighting in @sightings {
     if below.has(device) { sighting.is_cut_off = true }
-    if sighting.hub == reset.hub {
-      sequence = max(sighting.sequence, @losses.get(device)?.sequence else 0)
-      @losses[device] = Loss { hub: reset.hub, sequence }
-    }
   }
 
+  record_losses(edit @losses, @sightings, reset.hub)
   @sightings.retain((_, sighting) => sighting.hub != reset.hub)
   edit hub = @hubs.get_or_insert(reset.hub, Hub {})
   hub.generation = reset.generation
   hub.first_sequence = none
   hub.reports.clear()
   :applied
+}
+
+fn record_losses(edit losses: Map<Name, Loss>, sightings: Map<Name, Sighting>, hub: Name) {
+  claim every device: Name {
+    losses.get(device) == loss_after(hub, sightings.get(device), (old losses).get(device))
+  }
+
+  for device, sighting in sightings {
+    invariant every name: Name {
+      known = (old losses).get(name)
+      losses.get(name)
+        == if _rest.has(name) { known } else { loss_after(hub, sightings.get(name), known) }
+    }
+
+    if sighting.hub != hub { continue }
+    sequence = max(sighting.sequence, losses.get(device)?.sequence else 0)
+    losses[device] = Loss { hub, sequence }
+  }
 }
 
 // This follows the reports and not the tree, since `top` may be detached itself.
@@ -134,6 +153,9 @@ fn Topology.devices_below(self, top: Name) -> Set<Name> {
 pub fn Topology.notify(edit self, news: Notification) -> Outcome {
   claim (result is :stale) == (news.parent_generation < (old self).generation_of(news.hub))
   claim if result is :stale | :no_such_port | :own_parent { identical(self, old self) }
+  claim @is_declared_as(old self)
+  claim if result is :applied | :superseded | :stale { @has_heard(news) }
+  claim if (old self).has_heard(news) { result is not :applied and @is_same_as(old self) }
 
   if @refusal_of(news) is some(refusal) { return refusal }
 
@@ -189,20 +211,113 @@ fn Hub.record(edit self, news: Notification) -> Outcome {
 
 // Keeps the `count` losses with the highest numbers, and any whose device a port still reports.
 pub fn Topology.forget_old_losses(edit self, count: Size) {
-  if @losses.size <= count { return }
-
-  by_age = @losses.keys().sorted_by(device => (@losses[device].sequence, device[..]))
-  var kept = Set.of(by_age.last_items(count))
-  for _, hub in @hubs {
-    for _, report in hub.reports {
-      if report.device is some(device) { kept.add(device) }
+  claim identical(@hubs, old @hubs) and identical(@sightings, old @sightings)
+  claim if old @losses.size <= count { identical(self, old self) }
+  claim every device, loss in @losses { (old @losses).get(device) == some(loss) }
+  claim every hub: Name {
+    every port: Port {
+      if @report_on(hub, port) is some(report) and report.device is some(device) {
+        @losses.get(device) == (old @losses).get(device)
+      }
     }
   }
 
-  @losses.retain((device, _) => kept.has(device))
+  if @losses.size <= count { return }
+
+  by_age = @losses.keys().sorted_by(device => (@losses[device].sequence, device[..]))
+  (latest, reported) = (Set.of(by_age.last_items(count)), @reported_devices())
+  @losses.retain((device, _) => latest.has(device) or reported.has(device))
 }
 
-// ## What a merge does, for the proofs in laws.stet
+fn Topology.reported_devices(self) -> Set<Name> {
+  claim every _, hub in @hubs { has_devices_of(result, hub) }
+
+  var devices = Set<Name>()
+  for _, hub in @hubs {
+    invariant every name, done in @hubs { _rest.has(name) or has_devices_of(devices, done) }
+
+    hub.add_devices_to(edit devices)
+  }
+
+  devices
+}
+
+fn Hub.add_devices_to(self, edit devices: Set<Name>) {
+  claim has_devices_of(devices, self) and every device in old devices { devices.has(device) }
+
+  for _, report in @reports {
+    if report.device is some(device) { devices.add(device) }
+  }
+}
+
+// ## Terms for the proofs
+
+// The same as `==`, but entry by entry, which suits a proof.
+pub spec fn Topology.is_same_as(self, other: Topology) -> Bool {
+  @has_same_news_as(other) and @is_declared_as(other)
+}
+
+pub spec fn Topology.is_declared_as(self, other: Topology) -> Bool {
+  every hub: Name {
+    @is_root(hub) == other.is_root(hub) and @hubs.get(hub)?.ports == other.hubs.get(hub)?.ports
+  }
+}
+
+pub spec fn Topology.has_same_news_as(self, other: Topology) -> Bool {
+  (every device: Name { @sightings.get(device) == other.sightings.get(device) })
+    and (every device: Name { @losses.get(device) == other.losses.get(device) })
+    and (every hub: Name {
+      every port: Port { @report_on(hub, port) == other.report_on(hub, port) }
+    })
+    and every hub: Name {
+      @generation_of(hub) == other.generation_of(hub)
+        and @hubs.get(hub)?.first_sequence == other.hubs.get(hub)?.first_sequence
+    }
+}
+
+// It's stale, or all that it says has been merged.
+pub spec fn Topology.has_heard(self, news: Notification) -> Bool {
+  if news.parent_generation < @generation_of(news.hub) { return true }
+  known = @report_on(news.hub, news.port) else return false
+  first = @hubs.get(news.hub)?.first_sequence else return false
+  if news.parent_generation > @generation_of(news.hub) or first > news.sequence { return false }
+  if Report { sequence: news.sequence, device: news.device }.is_later_than(known) { return false }
+
+  device = news.device else return true
+  if @losses.get(device) is some(loss) and news.sequence > loss.sequence { return false }
+  if predates_loss(self, news, device) { return true }
+  seen = @sightings.get(device) else return false
+  not Sighting { hub: news.hub, port: news.port, sequence: news.sequence }.is_later_than(seen)
+}
+
+pub spec fn Topology.has_heard_all_of(self, earlier: Topology) -> Bool {
+  every news: Notification {
+    if earlier.has_heard(news) { @has_heard(news) }
+  }
+}
+
+spec fn has_lost_devices(before: Topology, hub: Name, now: Topology) -> Bool {
+  every device: Name {
+    (seen, kept) = (before.sightings.get(device), now.sightings.get(device))
+    now.losses.get(device) == loss_after(hub, seen, before.losses.get(device))
+      and if seen is some(was) and was.hub != hub {
+        kept is some(it)
+          and it.hub == was.hub
+          and it.port == was.port
+          and it.sequence == was.sequence
+      } else {
+        kept is none
+      }
+  }
+}
+
+spec fn loss_after(hub: Name, seen: Sighting?, known: Loss?) -> Loss? {
+  if seen is some(sighting) and sighting.hub == hub {
+    Loss { hub, sequence: max(sighting.sequence, known?.sequence else 0) }
+  } else {
+    known
+  }
+}
 
 spec fn keeps_later_report(before: Topology, news: Notification, now: Topology) -> Bool {
   report = Report { sequence: news.sequence, device: news.device }
@@ -245,5 +360,11 @@ spec fn keeps_lower_sequence(before: Topology, news: Notification, now: Topology
     known = before.hubs.get(hub)?.first_sequence
     lower = min(news.sequence, known else news.sequence)
     now.hubs.get(hub)?.first_sequence == if hub == news.hub { some(lower) } else { known }
+  }
+}
+
+spec fn has_devices_of(devices: Set<Name>, hub: Hub) -> Bool {
+  every _, report in hub.reports {
+    if report.device is some(device) { devices.has(device) }
   }
 }
