@@ -3,7 +3,7 @@
 ## Open questions about the spec
 
 - **Whose generation does a notification carry?** It's read as that of the hub which the notification names, since that hub is the parent of the port and its device.
-- **Can sequence numbers be compared across ports?** The spec only compares them on one port. But something has to decide when two ports claim one device, and whether news from below a hub is from before its reset or after. So an agent should number all of its host's notifications from one rising counter. Nothing else compares them across ports.
+- **Can sequence numbers be compared across ports?** The spec only compares them on one port. But something has to decide when two ports claim one device, and whether news from below a hub is from before its reset or after. So an agent has to number all of its host's notifications from one rising counter, and a hub before what's below it, as README.md says under Numbering. Can the real agents do that? If they number from the bottom up, devices stay out of the tree after a reset. Taking that news would bring back lost devices for an agent that misses a lower hub's reset, since the two send the same messages.
 - **How is a reset reported?** By any message that gives a hub a newer generation.
 - **Does a reset raise the generations of the hubs below it?** Not here, since only the agent knows their numbers. It should report each of those resets too. If it doesn't, their old devices are still detached, and their late news is ignored if it's numbered before the reset. That fails in one case: such a hub comes back under another parent, while news from before the reset is still on its way. Nothing then shows that the news is old, so it counts until the port's next notification.
 - **When has a storm settled?** After `SETTLE_TIME`, a minute by default, in which none of the host's hubs has reset.
@@ -19,6 +19,7 @@
 6. An agent changes only its own host's tree, and a retired host's key does nothing.
 7. Only a technician who is signed in sees trees, history or alerts.
 8. An upload changes nothing when it's sent again, whatever resets and notifications came between.
+9. A device that belongs in the tree is there, in any order of arrival, if its agent keeps to README.md's numbering.
 
 ## Other rules
 
@@ -29,7 +30,7 @@
 - A port that's reported to hold a root hub is shown as empty.
 - A hub's notifications are kept if they overtake its declaration, and show once it's declared and attached. One for a port that it turns out not to have never shows.
 - The last declaration of a hub to arrive wins, so a wrong count can be corrected. A repeat of the wrong one undoes that.
-- A hub that's unplugged or moved with no reset keeps its devices, which show again when it does. Those that were reported before a reset of a hub that's now above them have to be reported again.
+- A hub that's unplugged or moved with no reset keeps its devices, which show again when it does. Those that were numbered before a reset of a hub that's now above them, or whose news arrived before a reset of one that was, have to be reported again.
 - A malformed message gets its whole upload a 400, and nothing in it is applied.
 - A host may have 20,000 hubs, reported ports and seen devices in all. An upload that would pass that gets 409 `host_full`. A hub's reset frees its ports and the devices last seen on them.
 - The history has each upload's net change, timed by its arrival. So a device that comes and goes in one upload isn't in it. Nothing in it is ever deleted.

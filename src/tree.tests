@@ -102,6 +102,29 @@ test "a hub that comes back after a reset doesn't bring its old devices, whereve
   expect of(topology).has("disk")
 }
 
+// The service can't tell this from an agent whose "a" reset alone, before the root did.
+test "a device that's numbered before its hub's return from a reset waits to be reported again" {
+  var topology = after([])
+  for hub in ["root", "a"] { _ = topology.reset(Reset { hub, generation: 1 }) }
+  topology.hear(in_every_order([
+    on("a", 1, "disk", 3, generation: 1),
+    on("root", 1, "a", 4, generation: 1),
+  ]))
+  expect drawn(topology) == "root.1=a"
+  topology.hear([on("a", 1, "disk", 5, generation: 1)])
+  expect drawn(topology) == "a.1=disk root.1=a"
+}
+
+test "a device whose news overtook a reset has to be reported again when its hub is" {
+  var topology = after([on("root", 1, "a", 1), on("a", 1, "disk", 3)])
+  topology.hear([on("root", 1, "a", 2, generation: 1)])
+  expect drawn(topology) == "a.1=disk root.1=a"
+  topology.hear([on("root", 2, "a", 4, generation: 1)])
+  expect drawn(topology) == "root.2=a"
+  topology.hear([on("a", 1, "disk", 5)])
+  expect drawn(topology) == "a.1=disk root.2=a"
+}
+
 test "news from below a reset counts if it was sent afterward, whenever it arrives" {
   var topology = after(chain())
   topology.hear(in_every_order([
