@@ -44,6 +44,12 @@ pub fn apply(edit known: Topology, sent: Upload) -> Receipt {
       and not result.notifications.has(:applied)
   }
 
+  claim keeps_last_declarations(old known, sent.hubs, known)
+  claim if (old known).is_calm() and sent.is_calm() { known.is_calm() }
+  claim every news: Notification {
+    if (old known).is_ready_for(news) and not sent.outdates(news) { known.is_ready_for(news) }
+  }
+
   declare_all(edit known, sent.hubs)
   resets = reset_all(edit known, sent.resets)
   notifications = notify_all(edit known, sent.notifications)
@@ -53,10 +59,22 @@ pub fn apply(edit known: Topology, sent: Upload) -> Receipt {
 fn declare_all(edit known: Topology, declarations: [Declaration]) {
   claim known.has_same_news_as(old known) and known.has_heard_all_of(old known)
   claim keeps_last_declarations(old known, declarations, known)
+  claim every news: Notification {
+    if (old known).is_ready_for(news)
+        and (every other in declarations { not other.outdates(news) }) {
+      known.is_ready_for(news)
+    }
+  }
 
   for at, declaration in declarations {
     invariant known.has_same_news_as(old known) and known.has_heard_all_of(old known)
     invariant keeps_last_declarations(old known, declarations[..at], known)
+    invariant every news: Notification {
+      if (old known).is_ready_for(news)
+          and (every other in declarations { not other.outdates(news) }) {
+        known.is_ready_for(news)
+      }
+    }
 
     known.declare(declaration)
   }
@@ -67,6 +85,12 @@ fn reset_all(edit known: Topology, resets: [Reset]) -> List<Outcome> {
   claim every hub: Name { known.generation_of(hub) >= (old known).generation_of(hub) }
   claim has_taken_resets(known, resets)
   claim has_only_current_reports(old known, [], known)
+  claim every news: Notification {
+    if (old known).is_ready_for(news) and (every other in resets { not other.outdates(news) }) {
+      known.is_ready_for(news)
+    }
+  }
+
   claim known.is_declared_as(old known) and known.has_heard_all_of(old known)
   claim if has_taken_resets(old known, resets) {
     identical(known, old known) and not result.has(:applied)
@@ -78,6 +102,12 @@ fn reset_all(edit known: Topology, resets: [Reset]) -> List<Outcome> {
     invariant every hub: Name { known.generation_of(hub) >= (old known).generation_of(hub) }
     invariant has_taken_resets(known, resets[..at])
     invariant has_only_current_reports(old known, [], known)
+    invariant every news: Notification {
+      if (old known).is_ready_for(news) and (every other in resets { not other.outdates(news) }) {
+        known.is_ready_for(news)
+      }
+    }
+
     invariant known.is_declared_as(old known) and known.has_heard_all_of(old known)
     invariant if has_taken_resets(old known, resets) {
       identical(known, old known) and not outcomes.has(:applied)
@@ -94,6 +124,18 @@ fn notify_all(edit known: Topology, notifications: [Notification]) -> List<Outco
   claim every hub: Name { known.generation_of(hub) >= (old known).generation_of(hub) }
   claim every i in 0..result.size { is_fair(old known, notifications[i], result[i], known) }
   claim has_only_current_reports(old known, notifications, known)
+  claim every earlier: Notification {
+    if (old known).is_ready_for(earlier)
+        and (every other in notifications { not other.outdates(earlier) }) {
+      known.is_ready_for(earlier)
+    }
+  }
+
+  claim if (old known).is_calm()
+      and (every other in notifications { other.parent_generation == 0 }) {
+    known.is_calm()
+  }
+
   claim known.is_declared_as(old known) and known.has_heard_all_of(old known)
   claim has_taken_news(known, notifications)
   claim if has_taken_news(old known, notifications) {
@@ -106,6 +148,18 @@ fn notify_all(edit known: Topology, notifications: [Notification]) -> List<Outco
     invariant every hub: Name { known.generation_of(hub) >= (old known).generation_of(hub) }
     invariant every i in 0..at { is_fair(old known, notifications[i], outcomes[i], known) }
     invariant has_only_current_reports(old known, notifications, known)
+    invariant every earlier: Notification {
+      if (old known).is_ready_for(earlier)
+          and (every other in notifications { not other.outdates(earlier) }) {
+        known.is_ready_for(earlier)
+      }
+    }
+
+    invariant if (old known).is_calm()
+        and (every other in notifications { other.parent_generation == 0 }) {
+      known.is_calm()
+    }
+
     invariant known.is_declared_as(old known) and known.has_heard_all_of(old known)
     invariant has_taken_news(known, notifications[..at])
     invariant if has_taken_news(old known, notifications) {
@@ -146,6 +200,18 @@ spec fn is_fair(before: Topology, news: Notification, outcome: Outcome, now: Top
   } else {
     news.parent_generation >= before.generation_of(news.hub)
   }
+}
+
+pub spec fn Upload.outdates(self, news: Notification) -> Bool {
+  (any declaration in @hubs { declaration.outdates(news) })
+    or (any reset in @resets { reset.outdates(news) })
+    or any other in @notifications { other.outdates(news) }
+}
+
+// It has no news of a reset.
+pub spec fn Upload.is_calm(self) -> Bool {
+  (every reset in @resets { reset.generation == 0 })
+    and every news in @notifications { news.parent_generation == 0 }
 }
 
 pub spec fn has_taken(known: Topology, sent: Upload) -> Bool {

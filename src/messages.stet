@@ -33,3 +33,20 @@ pub type Outcome =
   | own_parent  // It puts a hub on one of its own ports.
 
 pub Outcome is Json
+
+// ## Which messages put a notification out of date, for the proofs
+
+pub spec fn Declaration.outdates(self, news: Notification) -> Bool {
+  @hub == news.hub and @ports < news.port
+}
+
+pub spec fn Reset.outdates(self, news: Notification) -> Bool {
+  @hub == news.hub and @generation > news.parent_generation
+}
+
+pub spec fn Notification.outdates(self, news: Notification) -> Bool {
+  if @hub == news.hub and @parent_generation > news.parent_generation { return true }
+  is_same_port =
+    @hub == news.hub and @port == news.port and @parent_generation == news.parent_generation
+  self != news and @sequence >= news.sequence and (is_same_port or @device == news.device)
+}

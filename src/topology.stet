@@ -96,6 +96,10 @@ pub fn Topology.reset(edit self, reset: Reset) -> Outcome {
     other == reset.hub or identical(@hubs.get(other), (old @hubs).get(other))
   }
 
+  claim every news: Notification {
+    if (old self).is_ready_for(news) and not reset.outdates(news) { @is_ready_for(news) }
+  }
+
   claim if result is :applied { has_lost_devices(old self, reset.hub, self) }
 
   current = @generation_of(reset.hub)
@@ -156,6 +160,10 @@ pub fn Topology.notify(edit self, news: Notification) -> Outcome {
   claim @is_declared_as(old self)
   claim if result is :applied | :superseded | :stale { @has_heard(news) }
   claim if (old self).has_heard(news) { result is not :applied and @is_same_as(old self) }
+  claim if (old self).is_calm() and news.parent_generation == 0 { @is_calm() }
+  claim every other: Notification {
+    if (old self).is_ready_for(other) and not news.outdates(other) { @is_ready_for(other) }
+  }
 
   if @refusal_of(news) is some(refusal) { return refusal }
 
@@ -294,6 +302,35 @@ pub spec fn Topology.has_heard_all_of(self, earlier: Topology) -> Bool {
   every news: Notification {
     if earlier.has_heard(news) { @has_heard(news) }
   }
+}
+
+// Nothing that's known would beat this notification, or have it refused.
+pub spec fn Topology.is_ready_for(self, news: Notification) -> Bool {
+  generation = @generation_of(news.hub)
+  if generation > news.parent_generation { return false }
+  if @hubs.get(news.hub)?.ports is some(count) and news.port > count { return false }
+
+  is_current = generation == news.parent_generation
+  if is_current
+      and @report_on(news.hub, news.port) is some(known)
+      and known.sequence >= news.sequence {
+    if known.sequence > news.sequence or known.device != news.device { return false }
+  }
+
+  device = news.device else return true
+  if @losses.get(device) is some(loss) and loss.sequence >= news.sequence { return false }
+  seen = @sightings.get(device) else return true
+  seen.sequence < news.sequence
+    or (is_current
+      and seen.sequence == news.sequence
+      and seen.hub == news.hub
+      and seen.port == news.port)
+}
+
+// No hub has ever reset.
+pub spec fn Topology.is_calm(self) -> Bool {
+  (every hub: Name { @generation_of(hub) == 0 })
+    and every device: Name { @sightings.get(device)?.is_cut_off != true }
 }
 
 spec fn has_lost_devices(before: Topology, hub: Name, now: Topology) -> Bool {
