@@ -6,16 +6,16 @@ import ./topology { Topology }
 import ./tree
 
 // Devices are numbered. The first few are hubs, and 0 is the root.
-const hub_count = 5
-const device_count = 9
+pub const hub_count = 5
+pub const device_count = 9
 const port_count = 3
 
-type Message = reset(Reset) | notification(Notification)
+pub type Message = reset(Reset) | notification(Notification)
 
 // An agent can't always tell that a hub has reset, if it was the hub's parent that did.
-type Agent = reports_every_reset | reports_only_the_top_reset
+pub type Agent = reports_every_reset | reports_only_the_top_reset
 
-data Bench {
+pub data Bench {
   agent: Agent,
   plugged: Map<Int, (Int, Int)> = Map(),  // Each device's hub and port.
   generations: List<Int> = List.filled(hub_count, 0),
@@ -27,7 +27,7 @@ fn Bench.is_below(self, device: Int, top: Int) -> Bool {
   hub == top or @is_below(hub, top)
 }
 
-fn Bench.is_live(self, device: Int) -> Bool { device == 0 or @is_below(device, 0) }
+pub fn Bench.is_live(self, device: Int) -> Bool { device == 0 or @is_below(device, 0) }
 
 fn Bench.notify(edit self, hub: Int, port: Int, device: Int?) {
   @sent.push(:notification(Notification {
@@ -60,7 +60,7 @@ fn Bench.unplug(edit self, device: Int) {
   @notify(hub, port, none)
 }
 
-fn Bench.reset(edit self, top: Int) {
+pub fn Bench.reset(edit self, top: Int) {
   if not @is_live(top) { return }
   below = @plugged.keys().filter(device => @is_below(device, top))
   @plugged.retain((device, _) => not below.has(device))
@@ -73,27 +73,33 @@ fn Bench.reset(edit self, top: Int) {
 }
 
 // If hubs don't move, each is only ever plugged into port 1 of the one before.
+pub fn Bench.act(edit self, edit rng: random.Rng, hubs_move: Bool = true) {
+  device = 1 + rng.below(device_count - 1)
+  match rng.below(12) {
+    0 => @reset(rng.below(hub_count))
+    1 => @unplug(device)
+    _ if device < hub_count and not hubs_move => @plug(device, device - 1, 1)
+    else => @plug(device, rng.below(hub_count), 1 + rng.below(port_count))
+  }
+}
+
 fn play(edit rng: random.Rng, agent: Agent, hubs_move: Bool) -> Bench {
   var bench = Bench { agent }
-  for _ in 0..rng.below(120) {
-    device = 1 + rng.below(device_count - 1)
-    match rng.below(12) {
-      0 => bench.reset(rng.below(hub_count))
-      1 => bench.unplug(device)
-      _ if device < hub_count and not hubs_move => bench.plug(device, device - 1, 1)
-      else => bench.plug(device, rng.below(hub_count), 1 + rng.below(port_count))
-    }
-  }
-
+  for _ in 0..rng.below(120) { bench.act(edit rng, hubs_move) }
   bench
+}
+
+pub fn declarations() -> List<Declaration> {
+  List.filled_by(hub_count, hub => Declaration {
+    hub: "{hub}",
+    ports: port_count,
+    is_root: hub == 0,
+  })
 }
 
 fn expect_rebuilt(bench: Bench, arrivals: [Message]) {
   var rebuilt = Topology()
-  for hub in 0..hub_count {
-    rebuilt.declare(Declaration { hub: "{hub}", ports: port_count, is_root: hub == 0 })
-  }
-
+  for declaration in declarations() { rebuilt.declare(declaration) }
   for message in arrivals {
     _ = match message {
       :reset(reset) => rebuilt.reset(reset)
@@ -109,7 +115,7 @@ fn expect_rebuilt(bench: Bench, arrivals: [Message]) {
   expect found.sorted() == real.sorted()
 }
 
-fn jumbled(edit rng: random.Rng, sent: [Message]) -> List<Message> {
+pub fn jumbled(edit rng: random.Rng, sent: [Message]) -> List<Message> {
   var arrivals = copy sent
   for message in sent {
     if rng.below(4) == 0 { arrivals.push(message) }

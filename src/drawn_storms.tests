@@ -1,0 +1,244 @@
+// Plays drawn storms on the real server, and checks when its alerts open and close.
+import json
+import keys { KeyChecks }
+import random
+import server/scenarios { TestClient, kill, start, wait }
+import ./bench { Bench, Message }
+import ./lab
+import ./messages { Notification, Reset }
+
+with scenarios
+with Keys, KeyChecks = lab.database_keys()
+
+// Things happen at ticks. A storm settles between two of them, so the job's delay doesn't show.
+const tick = 4s
+const settle_time = "SETTLE_TIME=10s"
+const ticks_within_settle_time = 2
+
+// A run takes a few seconds. Widen this for a longer search.
+type Seed = Int where 0 <= it < 24
+
+fn add_host(admin: TestClient, name: Str) -> TestClient {
+  agent = lab.add_host(admin, name)
+  hubs = json.object().put("hubs", bench.declarations()).finish()
+  expect agent.post("/uploads", hubs).status() == 200
+  agent
+}
+
+fn upload(agent: TestClient, sent: [Message]) {
+  var resets = List<Reset>(), notifications = List<Notification>()
+  for message in sent {
+    match message {
+      :reset(reset) => resets.push(reset)
+      :notification(notification) => notifications.push(notification)
+    }
+  }
+
+  body = json.object().put("resets", resets).put("notifications", notifications).finish()
+  expect agent.post("/uploads", body).status() == 200
+}
+
+data Alert { device: Text, place: Place, has_returned: Bool = false, is_acknowledged: Bool = false }
+data Place { hub: Text, port: Int }
+
+fn Alert.is_open(self) -> Bool { not @has_returned and not @is_acknowledged }
+
+fn place_in(item: json.Node) -> Place {
+  Place { hub: item.at("hub").text(), port: item.at("port").int() }
+}
+
+// Oldest first.
+fn alerts_of(admin: TestClient, host_id: Int, show: Str = "all") -> List<Alert> {
+  page = json.parse(admin.get("/alerts?show={show}&host_id={host_id}&limit=100").body)
+  expect page.at("next").opt_text() is none
+  var alerts = List<Alert>()
+  for item in page.at("items").items() {
+    alerts.insert(0, Alert {
+      device: item.at("device").text(),
+      place: place_in(item),
+      has_returned: item.at("returned_at").opt_text() is not none,
+      is_acknowledged: item.at("acknowledged_at").opt_text() is not none,
+    })
+  }
+
+  alerts
+}
+
+fn tree_of(admin: TestClient, host_id: Int) -> Map<Text, Place> {
+  reply = json.parse(admin.get("/hosts/{host_id}/tree").body)
+  var places = Map<Text, Place>()
+  for item in reply.at("devices").items() {
+    if item.at("depth").int() > 0 { places[item.at("device").text()] = place_in(item) }
+  }
+
+  places
+}
+
+// ## What a technician needs, said of the real hubs
+
+test "a storm leaves one open alert for each device that it took, and none for the rest" (
+  seed: Seed,
+) {
+  set_time_limit(5m)
+  lab.with_setting(settle_time, () => {
+    admin = lab.log_in("admin")
+    agent = add_host(admin, "bench-1")
+    var rng = random.new(u64(seed)), real = Bench { agent: :reports_every_reset }
+    for _ in 0..30 { real.act(edit rng) }
+    upload(agent, real.sent)
+    for _ in 0..4 {
+      wait(tick * 3)
+      (before, told, earlier) = (copy real, real.sent.size, alerts_of(admin, 1))
+      real.reset(rng.below(2) * rng.below(bench.hub_count))
+      for _ in 0..rng.below(40) { real.act(edit rng) }
+      is_storm = real.sent[told..].any(message => message is :reset(_))
+
+      // The news arrives in any order, but all of it within the settle time.
+      arrivals = bench.jumbled(edit rng, real.sent[told..])
+      for part in arrivals.chunks(1 + arrivals.size / 8) {
+        upload(agent, part)
+        wait(1s)
+      }
+
+      wait(tick * 3)
+      alerts = alerts_of(admin, 1)
+      for device in 1..bench.device_count {
+        raised = alerts[earlier.size..].count(alert => alert.device == "{device}")
+        open = alerts.count(alert => alert.device == "{device}" and alert.is_open())
+        if real.is_live(device) {
+          expect raised == 0 and open == 0
+        } else if before.is_live(device) and is_storm {
+          expect raised == 1 and open == 1
+        } else {
+          expect open <= 1 and (is_storm or raised == 0)
+        }
+      }
+
+      shown = tree_of(admin, 1)
+      for part in bench.jumbled(edit rng, real.sent).chunks(40) { upload(agent, part) }
+      expect alerts_of(admin, 1) == alerts and tree_of(admin, 1) == shown
+    }
+  })
+}
+
+// ## NOTES.md's rules, for someone who watches the tree after each upload
+
+data Watch {
+  shown: Map<Text, Place> = Map(),
+  generations: Map<Text, Int> = Map(),
+  resets_at: List<Int> = [],  // The ticks of this storm's resets.
+  gone: Map<Text, Departure> = Map(),
+  alerts: List<Alert> = [],
+}
+
+data Departure { at: Int, place: Place, is_with_hub: Bool }
+
+fn Watch.see(edit self, now: Int, sent: [Message], shown: Map<Text, Place>) {
+  for message in sent {
+    (hub, generation) = match message {
+      :reset(reset) => (reset.hub, reset.generation)
+      :notification(news) => (news.hub, news.parent_generation)
+    }
+
+    if generation > (@generations.get(hub) else 0) {
+      @generations[hub] = generation
+      @resets_at.push(now)
+    }
+  }
+
+  for device, place in @shown {
+    is_with_hub = place.hub != "0" and not shown.has(place.hub)
+    @gone[device] = Departure { at: now, place, is_with_hub }
+  }
+
+  @gone.retain((device, _) => not shown.has(device))
+  for edit alert in @alerts {
+    if shown.has(alert.device) { alert.has_returned = true }
+  }
+
+  @shown = shown
+}
+
+fn Watch.pass_time(edit self, now: Int) {
+  latest = @resets_at.last() else return
+  if now - latest <= ticks_within_settle_time { return }
+
+  for device in @gone.keys().sorted() {
+    left = copy @gone[device]
+    is_recent = left.at >= @resets_at[0] - ticks_within_settle_time
+    if is_recent or (left.is_with_hub and @shown.has(left.place.hub)) {
+      @alerts.push(Alert { device, place: left.place })
+      _ = @gone.swap_remove(device)
+    }
+  }
+
+  @resets_at.clear()
+}
+
+// One host's real hubs, its agent's messages that are still on their way, and its watcher.
+data Host {
+  id: Int,
+  agent: TestClient,
+  real: Bench = Bench { agent: :reports_every_reset },
+  on_the_way: List<Message> = [],
+  delivered: List<Message> = [],
+  watch: Watch = Watch {},
+}
+
+fn Host.play_tick(edit self, edit rng: random.Rng, admin: TestClient, now: Int) {
+  told = @real.sent.size
+  if rng.below(2) == 0 {
+    for _ in 0..rng.below(12) { @real.act(edit rng) }
+  }
+
+  @on_the_way.extend(bench.jumbled(edit rng, @real.sent[told..]))
+  rng.shuffle(edit @on_the_way)
+  for _ in 0..rng.below(3) {
+    sent = @on_the_way.split_off(rng.below(1 + @on_the_way.size / 2))
+    if sent.is_empty() { break }
+    upload(@agent, sent)
+    @watch.see(now, sent, tree_of(admin, @id))
+    @delivered.append(sent)
+  }
+
+  if rng.below(3) == 0 {
+    upload(@agent, @delivered.last_items(50).filter(_ => rng.below(2) == 0))
+    expect tree_of(admin, @id) == @watch.shown
+  }
+
+  if rng.below(8) == 0 and not @watch.alerts.is_empty() {
+    id = admin.get("/alerts?show=all&host_id={@id}&limit=1").int_at("items.0.id")
+    expect admin.post("/alerts/{id}/acknowledge", "").status() == 200
+    @watch.alerts[@watch.alerts.size - 1].is_acknowledged = true
+  }
+}
+
+test "alerts open and close as the rules say, whenever the news arrives" (seed: Seed) {
+  set_time_limit(5m)
+  lab.with_setting(settle_time, () => {
+    admin = lab.log_in("admin")
+    var rng = random.new(u64(seed)), hosts = List<Host>()
+    for id in 1..=2 {
+      hosts.push(Host { id, agent: add_host(admin, "bench-{id}") })
+    }
+
+    began = Clock.now()
+    for now in 1..=40 {
+      wait(began + tick * now - Clock.now())
+      for edit host in hosts {
+        host.watch.pass_time(now)
+        host.play_tick(edit rng, admin, now)
+        expect alerts_of(admin, host.id) == host.watch.alerts
+      }
+
+      if rng.below(20) == 0 {
+        kill()
+        start([])
+      }
+    }
+
+    for host in hosts {
+      expect alerts_of(admin, host.id, "open") == host.watch.alerts.filter(alert => alert.is_open())
+    }
+  })
+}
