@@ -18,7 +18,7 @@ pub data Receipt is Json { resets: List<Outcome>, notifications: List<Outcome> }
 pub fn apply(edit known: Topology, sent: Upload) -> Receipt {
   claim result.resets.size == sent.resets.size
   claim result.notifications.size == sent.notifications.size
-  claim every hub: Name { known.generation_of(hub) >= (old known).generation_of(hub) }
+  claim known.follows(old known)
 
   // A notification is called stale if its hub had reset, or does in this upload's `resets`.
   claim every at, news in sent.notifications {
@@ -82,7 +82,7 @@ fn declare_all(edit known: Topology, declarations: [Declaration]) {
 
 fn reset_all(edit known: Topology, resets: [Reset]) -> List<Outcome> {
   claim result.size == resets.size
-  claim every hub: Name { known.generation_of(hub) >= (old known).generation_of(hub) }
+  claim known.follows(old known)
   claim has_taken_resets(known, resets)
   claim has_only_current_reports(old known, [], known)
   claim every news: Notification {
@@ -99,7 +99,7 @@ fn reset_all(edit known: Topology, resets: [Reset]) -> List<Outcome> {
   var outcomes = List<Outcome>()
   for at, reset in resets {
     invariant outcomes.size == at
-    invariant every hub: Name { known.generation_of(hub) >= (old known).generation_of(hub) }
+    invariant known.follows(old known)
     invariant has_taken_resets(known, resets[..at])
     invariant has_only_current_reports(old known, [], known)
     invariant every news: Notification {
@@ -121,7 +121,7 @@ fn reset_all(edit known: Topology, resets: [Reset]) -> List<Outcome> {
 
 fn notify_all(edit known: Topology, notifications: [Notification]) -> List<Outcome> {
   claim result.size == notifications.size
-  claim every hub: Name { known.generation_of(hub) >= (old known).generation_of(hub) }
+  claim known.follows(old known)
   claim every i in 0..result.size { is_fair(old known, notifications[i], result[i], known) }
   claim has_only_current_reports(old known, notifications, known)
   claim every earlier: Notification {
@@ -145,7 +145,7 @@ fn notify_all(edit known: Topology, notifications: [Notification]) -> List<Outco
   var outcomes = List<Outcome>()
   for at, news in notifications {
     invariant outcomes.size == at
-    invariant every hub: Name { known.generation_of(hub) >= (old known).generation_of(hub) }
+    invariant known.follows(old known)
     invariant every i in 0..at { is_fair(old known, notifications[i], outcomes[i], known) }
     invariant has_only_current_reports(old known, notifications, known)
     invariant every earlier: Notification {
@@ -239,9 +239,5 @@ spec fn has_taken_resets(known: Topology, sent: [Reset]) -> Bool {
 }
 
 spec fn has_taken_news(known: Topology, sent: [Notification]) -> Bool {
-  every news in sent { known.has_heard(news) or is_impossible(known, news) }
-}
-
-spec fn is_impossible(known: Topology, news: Notification) -> Bool {
-  news.device == news.hub or (known.hubs.get(news.hub)?.ports is some(count) and news.port > count)
+  every news in sent { known.has_heard(news) or known.rules_out(news) }
 }

@@ -40,10 +40,13 @@ pub fn tree_shows_only_what_was_reported(topology: Topology) -> ProofOnly<Bool> 
   )
 }
 
-fn after(start: Topology, first: Notification, second: Notification) -> Topology {
+fn after(start: Topology, news: Notification) -> Topology {
+  claim if news.parent_generation == start.generation_of(news.hub) {
+    result.is_merge_of(start, news)
+  }
+
   var topology = copy start
-  _ = topology.notify(first)
-  _ = topology.notify(second)
+  _ = topology.notify(news)
   topology
 }
 
@@ -56,23 +59,42 @@ pub fn order_does_not_matter(
   require other.parent_generation == start.generation_of(other.hub)
   claim result
 
-  (forward, backward) = (after(start, one, other), after(start, other, one))
-  prove every device: Name {
-    forward.sightings.get(device) == backward.sightings.get(device)
-  }
+  (with_one, with_other) = (after(start, one), after(start, other))
+  (forward, backward) = (after(with_one, other), after(with_other, one))
+  proof merges_commute(start, one, other, with_one, with_other, forward, backward)
+  proof_only(forward.is_same_as(backward))
+}
 
-  prove every device: Name { forward.losses.get(device) == backward.losses.get(device) }
-  prove every hub: Name {
-    every port: Port {
-      forward.report_on(hub, port) == backward.report_on(hub, port)
+proof fn merges_commute(
+  start: Topology,
+  one: Notification,
+  other: Notification,
+  with_one: Topology,
+  with_other: Topology,
+  forward: Topology,
+  backward: Topology,
+) {
+  require with_one.is_merge_of(start, one) and forward.is_merge_of(with_one, other)
+  require with_other.is_merge_of(start, other) and backward.is_merge_of(with_other, one)
+  claim forward.is_same_as(backward)
+
+  prove with_one.rules_out(other) == start.rules_out(other)
+  prove with_other.rules_out(one) == start.rules_out(one)
+
+  if start.rules_out(one) or start.rules_out(other) {
+    prove forward.is_same_as(backward)
+  } else {
+    prove every device: Name {
+      forward.sightings.get(device) == backward.sightings.get(device)
+    }
+
+    prove every device: Name { forward.losses.get(device) == backward.losses.get(device) }
+    prove every hub: Name {
+      every port: Port {
+        forward.report_on(hub, port) == backward.report_on(hub, port)
+      }
     }
   }
-
-  prove every hub: Name {
-    forward.hubs.get(hub)?.first_sequence == backward.hubs.get(hub)?.first_sequence
-  }
-
-  proof_only(forward.is_same_as(backward))
 }
 
 // So `order_does_not_matter` also covers two notifications that both bring news of one reset.

@@ -10,10 +10,7 @@ pub type Topology {
   pub readonly sightings: Map<Name, Sighting> = Map(),
   pub readonly losses: Map<Name, Loss> = Map(),
 }
-  // A generation never falls, so what's stale stays stale.
-  claim every method {
-    every hub: Name { @generation_of(hub) >= (old self).generation_of(hub) }
-  }
+  claim every method { @follows(old self) }
   // No later news undoes that a notification has been heard.
   claim every method except [forget_old_losses] { @has_heard_all_of(old self) }
 
@@ -158,6 +155,10 @@ pub fn Topology.notify(edit self, news: Notification) -> Outcome {
   claim (result is :stale) == (news.parent_generation < (old self).generation_of(news.hub))
   claim if result is :stale | :no_such_port | :own_parent { identical(self, old self) }
   claim @is_declared_as(old self)
+  claim if news.parent_generation == (old self).generation_of(news.hub) {
+    @is_merge_of(old self, news)
+  }
+
   claim if result is :applied | :superseded | :stale { @has_heard(news) }
   claim if (old self).has_heard(news) { result is not :applied and @is_same_as(old self) }
   claim if (old self).is_calm() and news.parent_generation == 0 { @is_calm() }
@@ -283,6 +284,18 @@ pub spec fn Topology.has_same_news_as(self, other: Topology) -> Bool {
     }
 }
 
+// A generation never falls, so what's stale stays stale. Within one, nor does a port's number.
+pub spec fn Topology.follows(self, earlier: Topology) -> Bool {
+  (every hub: Name { @generation_of(hub) >= earlier.generation_of(hub) }) and every hub: Name {
+    every port: Port {
+      if @generation_of(hub) == earlier.generation_of(hub)
+          and earlier.report_on(hub, port) is some(was) {
+        @report_on(hub, port) is some(report) and report.sequence >= was.sequence
+      }
+    }
+  }
+}
+
 // It's stale, or all that it says has been merged.
 pub spec fn Topology.has_heard(self, news: Notification) -> Bool {
   if news.parent_generation < @generation_of(news.hub) { return true }
@@ -354,6 +367,21 @@ spec fn loss_after(hub: Name, seen: Sighting?, known: Loss?) -> Loss? {
   } else {
     known
   }
+}
+
+// It puts a hub on its own port, or names a port that the hub doesn't have.
+pub spec fn Topology.rules_out(self, news: Notification) -> Bool {
+  news.device == news.hub or (@hubs.get(news.hub)?.ports is some(count) and news.port > count)
+}
+
+pub spec fn Topology.is_merge_of(self, before: Topology, news: Notification) -> Bool {
+  if before.rules_out(news) { return @is_same_as(before) }
+  keeps_later_report(before, news, self)
+    and keeps_later_sighting(before, news, self)
+    and keeps_later_loss(before, news, self)
+    and keeps_lower_sequence(before, news, self)
+    and @is_declared_as(before)
+    and every hub: Name { @generation_of(hub) == before.generation_of(hub) }
 }
 
 spec fn keeps_later_report(before: Topology, news: Notification, now: Topology) -> Bool {
