@@ -14,3 +14,6 @@ limits src/main.stet
   only src/storage may use src/access.hubs, src/access.reports, src/access.sightings, src/access.losses
   only src/uploads may use src/storage.update
   only src/hosts may use api_keys_sql.device_key_rights, api_keys_sql.revoke_device_keys
+
+  // An Agent has a Technician's type, so the agents' route mustn't be able to pass one as the other.
+  only src/access, src/alerts, src/history, src/hosts, src/trees may use src/access.host_for_technician, src/access.all_hosts, src/access.all_alerts

@@ -1,7 +1,8 @@
 import keys { KeyChecks }
 import server/access_test { Customer }
-import server/scenarios { wait }
-import ./lab { with_server }
+import server/scenarios { anonymous, wait }
+import server/two_worlds
+import ./lab { on, with_server }
 
 with scenarios
 with Keys, KeyChecks = lab.database_keys()
@@ -28,4 +29,20 @@ fn set_up(name: Str) -> Customer {
 test "each route refuses the callers that it isn't for" {
   set_time_limit(5m)
   access_test.run(with_server, set_up, [:shared("/*")])
+}
+
+test "strangers and other hosts' agents learn nothing of a host's devices" {
+  set_time_limit(5m)
+  two_worlds.run(with_server, worlds => {
+    admin = lab.log_in("admin")
+    (agent, other) = (lab.add_bench(admin), lab.add_bench(admin, "bench-2"))
+    _ = worlds.secretly(owner: admin, outsiders: [other, anonymous()], () => lab.notify(agent, [
+      on("a", 2, "prototype", 9, generation: 1),
+    ]))
+
+    // Each of these would have another outcome on the first host.
+    _ = lab.notify(other, [on("a", 2, "prototype", 4), on("a", 2, "disk", 5, generation: 1)])
+    _ = lab.reset(other, "a", 1)
+    wait(62s)
+  })
 }

@@ -78,3 +78,14 @@ test "no key outlasts a retirement that it races" {
       == if replies[2].status() == 200 { "root" } else { "root a disk mouse" }
   })
 }
+
+test "a key outlasts its admin's session and password" {
+  with_server(() => {
+    admin = lab.log_in("admin")
+    agent = lab.add_bench(admin)
+    change = `{"password":"admin's password","new_password":"a better password"}`
+    expect admin.post("/password", change).status() == 200
+    scenarios.move_clock(24h * 800)
+    expect lab.reset(agent, "a", 1).status() == 200
+  })
+}

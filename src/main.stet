@@ -14,12 +14,18 @@ import server/session_sql
 import ./access
 import ./alerts
 import ./database
+import ./storage
 import ./storms
 import ./history
 import ./hosts
 import ./technicians
 import ./trees
 import ./uploads
+
+// A topology is only changed for the host whose key was found, and locked, in that transaction.
+claim before storage.update(_, host, _) inside db.change {
+  any access.host_of_agent(_, _) returned own { identical(own, host) }
+}
 
 fn add_routes(edit router: http.Router<Text>) {
   // No write needs such a key, since sending one again can't do its work twice.

@@ -18,6 +18,17 @@ pub fn add_routes(edit router: http.Router<Text>) {
 }
 
 fn upload(agent: Agent, edit tx: Tx, sent: Upload) -> Receipt {
+  // The reply is what became of this upload, and its changes are recorded and followed.
+  claim if succeeds {
+    any intake.apply(_, taken) returned receipt { taken == sent and receipt == result }
+  }
+
+  claim if succeeds {
+    any changes.between(_, _) returned made {
+      history.record(_, _, made) returned _ and storms.follow(_, _, made) returned _
+    }
+  }
+
   host = access.host_of_agent(edit tx, agent)
   (receipt, made) = storage.update(edit tx, host, known => {
     before = copy known
