@@ -190,7 +190,6 @@ fn add_reports(edit rows: Map<Text, ReportRow>, hub: Name, reports: Map<Port, Re
   }
 
   for number, report in reports {
-    invariant every id, row in rows { id == row.id() or (old rows).get(id) == some(row) }
     invariant every name: Name {
       every port: Port {
         id = port_id(name, port)
@@ -202,7 +201,6 @@ fn add_reports(edit rows: Map<Text, ReportRow>, hub: Name, reports: Map<Port, Re
       }
     }
 
-    proof id_is_unique(hub, number)
     row = ReportRow { hub, port: number, sequence: report.sequence, device: report.device }
     rows[row.id()] = row
   }

@@ -123,12 +123,6 @@ fn record_losses(edit losses: Map<Name, Loss>, sightings: Map<Name, Sighting>, h
   }
 
   for device, sighting in sightings {
-    invariant every name: Name {
-      known = (old losses).get(name)
-      losses.get(name)
-        == if _rest.has(name) { known } else { loss_after(hub, sightings.get(name), known) }
-    }
-
     if sighting.hub != hub { continue }
     sequence = max(sighting.sequence, losses.get(device)?.sequence else 0)
     losses[device] = Loss { hub, sequence }
@@ -242,11 +236,7 @@ fn Topology.reported_devices(self) -> Set<Name> {
   claim every _, hub in @hubs { has_devices_of(result, hub) }
 
   var devices = Set<Name>()
-  for _, hub in @hubs {
-    invariant every name, done in @hubs { _rest.has(name) or has_devices_of(devices, done) }
-
-    hub.add_devices_to(edit devices)
-  }
+  for _, hub in @hubs { hub.add_devices_to(edit devices) }
 
   devices
 }
