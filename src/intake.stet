@@ -18,7 +18,7 @@ pub data Receipt is Json { resets: List<Outcome>, notifications: List<Outcome> }
 pub fn apply(edit known: Topology, sent: Upload) -> Receipt {
   claim result.resets.size == sent.resets.size
   claim result.notifications.size == sent.notifications.size
-  claim known.follows(old known)
+  claim only_goes_forward(old known, sent, known)
 
   // A notification is called stale if its hub had reset, or does in this upload's `resets`.
   claim every at, news in sent.notifications {
@@ -34,82 +34,44 @@ pub fn apply(edit known: Topology, sent: Upload) -> Receipt {
     if result.notifications[at] is :stale { news.parent_generation < known.generation_of(news.hub) }
   }
 
-  claim has_only_current_reports(old known, sent.notifications, known)
-
   // Nothing is left out, and nothing is taken twice.
-  claim has_taken(known, sent) and known.has_heard_all_of(old known)
+  claim has_taken(known, sent) and keeps_last_declarations(old known, sent.hubs, known)
   claim if has_taken(old known, sent) {
     known.is_same_as(old known)
       and not result.resets.has(:applied)
       and not result.notifications.has(:applied)
   }
 
-  claim keeps_last_declarations(old known, sent.hubs, known)
-  claim if (old known).is_calm() and sent.is_calm() { known.is_calm() }
-  claim every news: Notification {
-    if (old known).is_ready_for(news) and not sent.outdates(news) { known.is_ready_for(news) }
-  }
-
-  declare_all(edit known, sent.hubs)
-  resets = reset_all(edit known, sent.resets)
-  notifications = notify_all(edit known, sent.notifications)
+  declare_all(edit known, sent)
+  resets = reset_all(edit known, sent)
+  notifications = notify_all(edit known, sent)
   Receipt { resets, notifications }
 }
 
-fn declare_all(edit known: Topology, declarations: [Declaration]) {
-  claim known.has_same_news_as(old known) and known.has_heard_all_of(old known)
-  claim keeps_last_declarations(old known, declarations, known)
-  claim every news: Notification {
-    if (old known).is_ready_for(news)
-        and (every other in declarations { not other.outdates(news) }) {
-      known.is_ready_for(news)
-    }
-  }
+fn declare_all(edit known: Topology, sent: Upload) {
+  claim only_goes_forward(old known, sent, known) and known.has_same_news_as(old known)
+  claim keeps_last_declarations(old known, sent.hubs, known)
 
-  for at, declaration in declarations {
-    invariant known.has_same_news_as(old known) and known.has_heard_all_of(old known)
-    invariant keeps_last_declarations(old known, declarations[..at], known)
-    invariant every news: Notification {
-      if (old known).is_ready_for(news)
-          and (every other in declarations { not other.outdates(news) }) {
-        known.is_ready_for(news)
-      }
-    }
+  for at, declaration in sent.hubs {
+    invariant only_goes_forward(old known, sent, known) and known.has_same_news_as(old known)
+    invariant keeps_last_declarations(old known, sent.hubs[..at], known)
 
     known.declare(declaration)
   }
 }
 
-fn reset_all(edit known: Topology, resets: [Reset]) -> List<Outcome> {
-  claim result.size == resets.size
-  claim known.follows(old known)
-  claim has_taken_resets(known, resets)
-  claim has_only_current_reports(old known, [], known)
-  claim every news: Notification {
-    if (old known).is_ready_for(news) and (every other in resets { not other.outdates(news) }) {
-      known.is_ready_for(news)
-    }
-  }
-
-  claim known.is_declared_as(old known) and known.has_heard_all_of(old known)
-  claim if has_taken_resets(old known, resets) {
+fn reset_all(edit known: Topology, sent: Upload) -> List<Outcome> {
+  claim only_goes_forward(old known, sent, known) and known.is_declared_as(old known)
+  claim result.size == sent.resets.size and has_taken_resets(known, sent.resets)
+  claim if has_taken_resets(old known, sent.resets) {
     identical(known, old known) and not result.has(:applied)
   }
 
   var outcomes = List<Outcome>()
-  for at, reset in resets {
-    invariant outcomes.size == at
-    invariant known.follows(old known)
-    invariant has_taken_resets(known, resets[..at])
-    invariant has_only_current_reports(old known, [], known)
-    invariant every news: Notification {
-      if (old known).is_ready_for(news) and (every other in resets { not other.outdates(news) }) {
-        known.is_ready_for(news)
-      }
-    }
-
-    invariant known.is_declared_as(old known) and known.has_heard_all_of(old known)
-    invariant if has_taken_resets(old known, resets) {
+  for at, reset in sent.resets {
+    invariant only_goes_forward(old known, sent, known) and known.is_declared_as(old known)
+    invariant outcomes.size == at and has_taken_resets(known, sent.resets[..at])
+    invariant if has_taken_resets(old known, sent.resets) {
       identical(known, old known) and not outcomes.has(:applied)
     }
 
@@ -119,50 +81,23 @@ fn reset_all(edit known: Topology, resets: [Reset]) -> List<Outcome> {
   outcomes
 }
 
-fn notify_all(edit known: Topology, notifications: [Notification]) -> List<Outcome> {
-  claim result.size == notifications.size
-  claim known.follows(old known)
-  claim every i in 0..result.size { is_fair(old known, notifications[i], result[i], known) }
-  claim has_only_current_reports(old known, notifications, known)
-  claim every earlier: Notification {
-    if (old known).is_ready_for(earlier)
-        and (every other in notifications { not other.outdates(earlier) }) {
-      known.is_ready_for(earlier)
-    }
-  }
-
-  claim if (old known).is_calm()
-      and (every other in notifications { other.parent_generation == 0 }) {
-    known.is_calm()
-  }
-
-  claim known.is_declared_as(old known) and known.has_heard_all_of(old known)
-  claim has_taken_news(known, notifications)
-  claim if has_taken_news(old known, notifications) {
+fn notify_all(edit known: Topology, sent: Upload) -> List<Outcome> {
+  claim only_goes_forward(old known, sent, known) and known.is_declared_as(old known)
+  claim result.size == sent.notifications.size and has_taken_news(known, sent.notifications)
+  claim every i in 0..result.size { is_fair(old known, sent.notifications[i], result[i], known) }
+  claim if has_taken_news(old known, sent.notifications) {
     known.is_same_as(old known) and not result.has(:applied)
   }
 
   var outcomes = List<Outcome>()
-  for at, news in notifications {
-    invariant outcomes.size == at
-    invariant known.follows(old known)
-    invariant every i in 0..at { is_fair(old known, notifications[i], outcomes[i], known) }
-    invariant has_only_current_reports(old known, notifications, known)
-    invariant every earlier: Notification {
-      if (old known).is_ready_for(earlier)
-          and (every other in notifications { not other.outdates(earlier) }) {
-        known.is_ready_for(earlier)
-      }
+  for at, news in sent.notifications {
+    invariant only_goes_forward(old known, sent, known) and known.is_declared_as(old known)
+    invariant outcomes.size == at and has_taken_news(known, sent.notifications[..at])
+    invariant every i in 0..at {
+      is_fair(old known, sent.notifications[i], outcomes[i], known)
     }
 
-    invariant if (old known).is_calm()
-        and (every other in notifications { other.parent_generation == 0 }) {
-      known.is_calm()
-    }
-
-    invariant known.is_declared_as(old known) and known.has_heard_all_of(old known)
-    invariant has_taken_news(known, notifications[..at])
-    invariant if has_taken_news(old known, notifications) {
+    invariant if has_taken_news(old known, sent.notifications) {
       known.is_same_as(old known) and not outcomes.has(:applied)
     }
 
@@ -173,6 +108,17 @@ fn notify_all(edit known: Topology, notifications: [Notification]) -> List<Outco
 }
 
 // ## What an upload does, for the proofs
+
+// What's known isn't undone, and moves on no further than the upload's messages say.
+spec fn only_goes_forward(before: Topology, sent: Upload, now: Topology) -> Bool {
+  now.follows(before)
+    and now.has_heard_all_of(before)
+    and has_only_current_reports(before, sent.notifications, now)
+    and (if before.is_calm() and sent.is_calm() { now.is_calm() })
+    and every news: Notification {
+      if before.is_ready_for(news) and not sent.outdates(news) { now.is_ready_for(news) }
+    }
+}
 
 // Each port's report was sent in the generation that its hub is now in. So nothing stale is left,
 // wherever it came in the upload.
