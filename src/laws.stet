@@ -163,6 +163,24 @@ spec fn is_corrected(before: Topology, now: Topology) -> Bool {
   }
 }
 
+// A device that its hub's reset took isn't brought back by another hub's earlier news of it.
+pub fn old_news_does_not_undo_a_loss(
+  start: Topology,
+  reset: Reset,
+  news: Notification,
+  device: Name,
+) -> ProofOnly<Bool> {
+  require reset.generation > start.generation_of(reset.hub) and news.hub != reset.hub
+  claim result
+
+  was = tree.of(start).places.get(device) else return proof_only(true)
+  var topology = copy start
+  _ = topology.reset(reset)
+  _ = topology.notify(news)
+  now = tree.of(topology)
+  proof_only(if was.hub == reset.hub and news.sequence <= was.attached_at { not now.has(device) })
+}
+
 spec fn is_below(places: Map<Name, Place>, device: Name, top: Name, levels: Int) -> Bool {
   place = places.get(device) else return false
   levels > 0 and (place.hub == top or is_below(places, place.hub, top, levels - 1))
