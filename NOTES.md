@@ -6,6 +6,7 @@
 - **Can sequence numbers be compared across ports?** The spec only compares them on one port. But something has to decide when two ports claim one device, and whether news from below a hub is from before its reset or after. So an agent has to number all of its host's notifications from one rising counter, and a hub before what's below it, as README.md says under Numbering. Can the real agents do that? If they number from the bottom up, devices stay out of the tree after a reset. Taking that news would bring back lost devices for an agent that misses a lower hub's reset, since the two send the same messages.
 - **How is a reset reported?** By any message that gives a hub a newer generation.
 - **Does a reset raise the generations of the hubs below it?** Not here, since only the agent knows their numbers. It should report each of those resets too. If it doesn't, their old devices are still detached, and their late news is ignored if it's numbered before the reset. That fails in one case: such a hub comes back under another parent, while news from before the reset is still on its way. Nothing then shows that the news is old, so it counts until the port's next notification.
+- **Should a declaration have a number?** The spec gives it none, so an old one that's sent again can't be told from a correction. The last to arrive wins.
 - **When has a storm settled?** After `SETTLE_TIME`, a minute by default, in which none of the host's hubs has reset.
 - **How are technicians alerted?** The spec names no mail or pager, so an alert is listed for them, and logged.
 
@@ -18,7 +19,7 @@
 5. A device that a storm took and that stays missing gets one alert. One that came back in time gets none.
 6. An agent changes only its own host's tree, and a retired host's key does nothing.
 7. Only a technician who is signed in sees trees, history or alerts.
-8. An upload changes nothing when it's sent again, whatever resets and notifications came between.
+8. An upload changes nothing when it's sent again, whatever resets and notifications came between, as long as its host remembers the devices that it names (below).
 9. A device that belongs in the tree is there, in any order of arrival, if its agent keeps to README.md's numbering.
 
 ## Other rules
