@@ -140,12 +140,12 @@ def fullest_host(admin):
     wait_until(lambda: len(open_alerts(admin, f"host_id={host_id}")) == len(names) - 1)
 
 
-def passing_devices(admin):
-    """More devices pass through one port than a host has rows for, and its resets free them."""
-    host_id, key = add_host(admin, "busy")
+def passing_devices(admin, has_resets):
+    """More devices pass through one port than a host has rows for."""
+    host_id, key = add_host(admin, f"busy-{has_resets}")
     ok("POST", "/uploads", key, {"hubs": [{"hub": "root", "ports": 1, "is_root": True}]})
     for start in range(0, 22_000, 1_000):
-        news = [on("root", 1, f"device{i}", i, start) for i in range(start, start + 1_000)]
+        news = [on("root", 1, f"device{i}", i, start if has_resets else 0) for i in range(start, start + 1_000)]
         ok("POST", "/uploads", key, {"notifications": news})
     assert [each["device"] for each in tree(admin, host_id)] == ["root", "device21999"]
 
@@ -158,7 +158,8 @@ try:
     storm_everywhere(admin)
     crowd_on_one_host(admin)
     fullest_host(admin)
-    timed("22,000 devices on one port", lambda: passing_devices(admin))
+    timed("22,000 devices on one port", lambda: passing_devices(admin, has_resets=True))
+    timed("the same with no resets", lambda: passing_devices(admin, has_resets=False))
 finally:
     for server in servers:
         server.terminate()
