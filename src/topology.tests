@@ -1,5 +1,6 @@
 import ./lab { on }
 import ./steps { Step }
+import ./tree
 
 fn with_root() -> Topology {
   var topology = Topology {}
@@ -85,6 +86,28 @@ test "no reset or notification changes anything when it's sent again" (taken: Li
     for earlier in messages[..at + 1] {
       earlier.apply_to(edit topology)
       expect topology == before
+    }
+  }
+}
+
+test "what's kept of devices that no port reports is limited, and the tree doesn't need the rest" (
+  taken: List<Step>,
+) {
+  var topology = Topology()
+  for hub in steps.Device.all {
+    topology.declare(Declaration { hub: hub.text, ports: 3, is_root: hub is :a })
+  }
+
+  count = each(0, 1, 2)
+  for step in taken {
+    step.apply_to(edit topology)
+    before = tree.of(topology)
+    topology.forget_old_losses(count)
+    expect tree.of(topology) == before
+
+    on_ports = topology.hubs.values().flat_map(hub => hub.reports.map((_, it) => it.device))
+    for remembered in [topology.sightings.keys(), topology.losses.keys()] {
+      expect remembered.count(device => not on_ports.has(some(device))) <= count
     }
   }
 }
