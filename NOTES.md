@@ -25,7 +25,7 @@
 ## Other rules
 
 - A device that two ports claim is on the one with the higher sequence number. If it then leaves that port, or that port's hub resets, it doesn't return to the other, even if the other's news arrives late or again.
-- Of the devices that their own hub's reset took, a host remembers the 1,000 with the highest numbers, and any that an earlier port still reports. Old news of any other counts as new.
+- A host remembers every device that a port still reports. Of the rest, it remembers the 1,000 with the highest numbers that left their ports, and another 1,000 that their own hub's reset took. Old news of any other counts as new.
 - If an agent uses one number twice, names and port numbers break the tie, and a device beats an empty port.
 - Hubs that are reported to be below each other are all left out of the tree until later news breaks the loop. Refusing the last report would lose it when two hubs really swap places.
 - A port that's reported to hold a root hub is shown as empty.
@@ -33,7 +33,7 @@
 - The last declaration of a hub to arrive wins, so a wrong count can be corrected. A repeat of the wrong one undoes that.
 - A hub that's unplugged or moved with no reset keeps its devices, which show again when it does. Those that were numbered before a reset of a hub that's now above them, or whose news arrived before a reset of one that was, have to be reported again.
 - A malformed message gets its whole upload a 400, and nothing in it is applied.
-- A host may have 20,000 hubs, reported ports and seen devices in all. An upload that would pass that gets 409 `host_full`. A hub's reset frees its ports and the devices last seen on them.
+- A host may have 20,000 hubs, reported ports and remembered devices in all, not counting the devices that their own hub's reset took. An upload that would pass that gets 409 `host_full`. A hub's reset frees its ports and the devices last seen on them.
 - The history has each upload's net change, timed by its arrival. So a device that comes and goes in one upload isn't in it. Nothing in it is ever deleted.
 - A storm begins when a reset arrives, and each further reset on that host prolongs it. So a hub that never stops resetting holds back its host's alerts.
 - When a storm settles, a device that's out of the tree gets an alert if it left during the storm, or up to `SETTLE_TIME` before. So does one that left earlier along with its hub, if that hub is back. Any other counts as unplugged on purpose.

@@ -40,7 +40,7 @@ spec fn is_numbered_downward(path: [Notification]) -> Bool {
 
 pub fn what_belongs_is_in_the_tree(
   uploads: [Upload],
-  losses_kept: Size,
+  devices_kept: Size,
   path: [Notification],
 ) -> ProofOnly<Bool> {
   claim result
@@ -62,7 +62,7 @@ pub fn what_belongs_is_in_the_tree(
     }
 
     _ = intake.apply(edit known, sent)
-    known.forget_old_losses(losses_kept)
+    known.forget_old_devices(devices_kept)
   }
 
   places = tree.of(known).places

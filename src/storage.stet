@@ -10,8 +10,8 @@ import ./topology { Hub, Loss, Report, Sighting, Topology }
 // Each upload loads all of its host's rows, so one agent mustn't be able to add them without end.
 const max_rows_per_host = 20_000
 
-// Losses don't count as those rows, since a host that devices pass through would fill up for good.
-const losses_kept = 1_000
+// Older ones are forgotten, or a host that devices pass through would fill up for good.
+const gone_devices_kept = 1_000
 
 // Locks the host's topology, lets `change` edit it, and saves the rows that differ.
 pub fn update<T: Owned>(edit tx: Tx, host: HostAccess, change: pure fn(edit Topology) -> T) -> T {
@@ -47,7 +47,7 @@ fn keep_rules<T: Owned>(edit rows: Rows, change: pure fn(edit Topology) -> T) ->
 
   var edited = rows.to_topology()
   changed = change(edit edited)
-  edited.forget_old_losses(losses_kept)
+  edited.forget_old_devices(gone_devices_kept)
   rows = rows_of(edited)
   if rows.hubs.size + rows.reports.size + rows.sightings.size > max_rows_per_host {
     fail error.conflict("This host has too many hubs, ports and devices.", code: "host_full")

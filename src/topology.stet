@@ -12,7 +12,7 @@ pub type Topology {
 }
   claim every method { @follows(old self) }
   // No later news undoes that a notification has been heard.
-  claim every method except [forget_old_losses] { @has_heard_all_of(old self) }
+  claim every method except [forget_old_devices] { @has_heard_all_of(old self) }
 
 pub data Hub {
   // This is none until the hub is declared, since its notifications may overtake that.
@@ -212,24 +212,39 @@ fn Hub.record(edit self, news: Notification) -> Outcome {
   :applied
 }
 
-// Keeps the `count` losses with the highest numbers, and any whose device a port still reports.
-pub fn Topology.forget_old_losses(edit self, count: Size) {
-  claim identical(@hubs, old @hubs) and identical(@sightings, old @sightings)
-  claim if old @losses.size <= count { identical(self, old self) }
+// Of the devices that no port reports, keeps the `count` sightings and the `count` losses with the
+// highest numbers. The tree has none of those devices, so this doesn't change it.
+pub fn Topology.forget_old_devices(edit self, count: Size) {
+  claim identical(@hubs, old @hubs)
+  claim if old @sightings.size <= count and old @losses.size <= count { identical(self, old self) }
+  claim every device, seen in @sightings { (old @sightings).get(device) == some(seen) }
   claim every device, loss in @losses { (old @losses).get(device) == some(loss) }
   claim every hub: Name {
     every port: Port {
       if @report_on(hub, port) is some(report) and report.device is some(device) {
-        @losses.get(device) == (old @losses).get(device)
+        @sightings.get(device) == (old @sightings).get(device)
+          and @losses.get(device) == (old @losses).get(device)
       }
     }
   }
 
-  if @losses.size <= count { return }
+  if @sightings.size <= count and @losses.size <= count { return }
 
-  by_age = @losses.keys().sorted_by(device => (@losses[device].sequence, device[..]))
-  (latest, reported) = (Set.of(by_age.last_items(count)), @reported_devices())
-  @losses.retain((device, _) => latest.has(device) or reported.has(device))
+  reported = @reported_devices()
+  keep_latest(edit @sightings, count, reported, seen => seen.sequence)
+  keep_latest(edit @losses, count, reported, loss => loss.sequence)
+}
+
+fn keep_latest<V>(
+  edit known: Map<Name, V>,
+  count: Size,
+  reported: Set<Name>,
+  sequence_of: pure fn(V) -> Sequence,
+) {
+  gone = known.keys().filter(device => not reported.has(device))
+  by_age = gone.sorted_by(device => (sequence_of(known[device]), device[..]))
+  latest = Set.of(by_age.last_items(count))
+  known.retain((device, _) => latest.has(device) or reported.has(device))
 }
 
 fn Topology.reported_devices(self) -> Set<Name> {

@@ -67,9 +67,9 @@ test "only the latest losses are kept, and those whose device a port still repor
   }
 
   _ = topology.reset(Reset { hub: "a", generation: 1 })
-  topology.forget_old_losses(4)
+  topology.forget_old_devices(4)
   expect topology.losses.size == 4
-  topology.forget_old_losses(1)
+  topology.forget_old_devices(1)
   expect topology.losses.keys().sorted() == ["camera", "disk"]
 
   _ = topology.notify(on("root", 2, "camera", 6))
@@ -102,7 +102,7 @@ test "what's kept of devices that no port reports is limited, and the tree doesn
   for step in taken {
     step.apply_to(edit topology)
     before = tree.of(topology)
-    topology.forget_old_losses(count)
+    topology.forget_old_devices(count)
     expect tree.of(topology) == before
 
     on_ports = topology.hubs.values().flat_map(hub => hub.reports.map((_, it) => it.device))

@@ -103,3 +103,17 @@ test "a host remembers only so many of the devices that resets have taken" {
     expect test_db.rows("select count(*), min(sequence) from loss") == [["1000", "210"]]
   })
 }
+
+test "a host remembers only so many of the devices that have left their ports" {
+  with_server(() => {
+    agent = lab.add_bench(lab.log_in("admin"))
+    for first in [10, 610] {
+      news = List.filled_by(600, i => on("a", 2, "device {first + i}", first + i))
+      expect lab.notify(agent, news).status() == 200
+    }
+
+    // The last one is still on its port.
+    expect test_db.rows("select count(*), min(sequence) from sighting where device like 'device %'")
+      == [["1001", "209"]]
+  })
+}
