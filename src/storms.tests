@@ -2,6 +2,7 @@ import keys { KeyChecks }
 import sim
 import server/scenarios { anonymous, kill, start, wait }
 import ./lab { on, with_server }
+import ./messages { Notification }
 
 with scenarios
 with Keys, KeyChecks = lab.database_keys()
@@ -61,6 +62,23 @@ test "a hub that was off for long comes back without its device" {
     _ = lab.reset(agent, "a", 1)
     wait(62s)
     expect lab.alerted(admin) == "disk"
+  })
+}
+
+test "a hub that was off for long comes back without the hub below it, or that hub's device" {
+  with_server(() => {
+    admin = lab.log_in("admin")
+    agent = lab.add_bench(admin)
+    _ = agent.post("/uploads", `{"hubs":[{"hub":"b","ports":4}]}`)
+    _ = lab.notify(agent, [on("a", 2, "b", 4), on("b", 1, "camera", 5)])
+    _ = lab.notify(agent, [on("root", 1, none, 6)])
+    wait(5m)
+
+    var news: List<Notification> = [on("root", 1, "a", 7), on("a", 1, "disk", 8, generation: 1)]
+    if each(false, true) { news.reverse() }
+    for notification in news { _ = lab.notify(agent, [notification]) }
+    wait(62s)
+    expect lab.alerted(admin) == "camera b"
   })
 }
 
