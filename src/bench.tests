@@ -8,7 +8,7 @@ import ./tree
 // Devices are numbered. The first few are hubs, and 0 is the root.
 pub const hub_count = 5
 pub const device_count = 9
-const port_count = 3
+pub const port_count = 3
 
 pub type Message = reset(Reset) | notification(Notification)
 
@@ -48,13 +48,13 @@ fn Bench.announce(edit self, device: Int) {
   }
 }
 
-fn Bench.plug(edit self, device: Int, hub: Int, port: Int) {
+pub fn Bench.plug(edit self, device: Int, hub: Int, port: Int) {
   if @plugged.has(device) or not @is_live(hub) or @plugged.values().has((hub, port)) { return }
   @plugged[device] = (hub, port)
   @announce(device)
 }
 
-fn Bench.unplug(edit self, device: Int) {
+pub fn Bench.unplug(edit self, device: Int) {
   if not @is_live(device) { return }
   (hub, port) = @plugged.swap_remove(device) else return
   @notify(hub, port, none)
@@ -70,6 +70,13 @@ pub fn Bench.reset(edit self, top: Int) {
       @sent.push(:reset(Reset { hub: "{hub}", generation: @generations[hub] }))
     }
   }
+}
+
+// A hub that has lost its power shows on its port again, with nothing below it.
+pub fn Bench.power_up(edit self, hub: Int, place: (Int, Int)) {
+  @plugged[hub] = place
+  @reset(hub)
+  @announce(hub)
 }
 
 // If hubs don't move, each is only ever plugged into port 1 of the one before.

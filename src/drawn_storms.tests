@@ -121,6 +121,43 @@ test "a storm leaves one open alert for each device that it took, and none for t
   })
 }
 
+fn Bench.plug_some(edit self, edit rng: random.Rng, tries: Int) {
+  for _ in 0..tries {
+    device = 1 + rng.below(bench.device_count - 1)
+    @plug(device, rng.below(bench.hub_count), 1 + rng.below(bench.port_count))
+  }
+}
+
+test "a power cut of any length leaves one alert for each device that it took, at any depth" (
+  seed: Seed,
+) {
+  set_time_limit(5m)
+  lab.with_setting(settle_time, () => {
+    admin = lab.log_in("admin")
+    agent = add_host(admin, "bench-1")
+    var rng = random.new(u64(seed)), real = Bench { agent: :reports_every_reset }
+    real.plug(1, 0, 1)
+    real.plug_some(edit rng, 100)
+    before = copy real
+    upload(agent, real.sent)
+    real.unplug(1)
+    upload(agent, real.sent[before.sent.size..])
+    wait(tick * rng.below(10))
+
+    told = real.sent.size
+    real.power_up(1, before.plugged[1])
+    real.plug_some(edit rng, rng.below(20))
+    for part in bench.jumbled(edit rng, real.sent[told..]).chunks(1 + rng.below(3)) {
+      upload(agent, part)
+    }
+
+    wait(tick * 3)
+    lost = before.plugged.keys().filter(device => not real.is_live(device))
+    expect alerts_of(admin, 1).map(alert => alert.device).sorted()
+      == lost.map(device => "{device}").sorted()
+  })
+}
+
 // ## NOTES.md's rules, for someone who watches the tree after each upload
 
 data Watch {
