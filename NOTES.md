@@ -36,6 +36,6 @@
 - A host may have 20,000 hubs, reported ports and remembered devices in all, not counting the devices that their own hub's reset took. An upload that would pass that gets 409 `host_full`. A hub's reset frees its ports and the devices last seen on them.
 - The history has each upload's net change, timed by its arrival. So a device that comes and goes in one upload isn't in it. Nothing in it is ever deleted.
 - A storm begins when a reset arrives, and each further reset on that host prolongs it. So a hub that never stops resetting holds back its host's alerts.
-- When a storm settles, a device that's out of the tree gets an alert if it left during the storm, or up to `SETTLE_TIME` before. So does one that left earlier along with its hub, if that hub is back. Any other counts as unplugged on purpose.
+- When a storm settles, a device that's out of the tree gets an alert if it left during the storm, or up to `SETTLE_TIME` before. So does one that left earlier along with its hub, if that hub is back or gets an alert too. Any other counts as unplugged on purpose.
 - Retiring a host ends its storm with no alerts, and frees its name. Alerts that it already has stay open until they're acknowledged.
 - An admin can't be removed, and technicians whom an admin adds aren't admins. To add another admin, start the server with a new `ADMIN_NAME`.

@@ -200,16 +200,18 @@ fn Watch.pass_time(edit self, now: Int) {
   latest = @resets_at.last() else return
   if now - latest <= ticks_within_settle_time { return }
 
-  for device in @gone.keys().sorted() {
-    left = copy @gone[device]
-    is_recent = left.at >= @resets_at[0] - ticks_within_settle_time
-    if is_recent or (left.is_with_hub and @shown.has(left.place.hub)) {
-      @alerts.push(Alert { device, place: left.place })
-      _ = @gone.swap_remove(device)
-    }
+  for device in @gone.keys().filter(name => @is_due(name)).sorted() {
+    @alerts.push(Alert { device, place: @gone[device].place })
+    _ = @gone.swap_remove(device)
   }
 
   @resets_at.clear()
+}
+
+fn Watch.is_due(self, device: Text) -> Bool {
+  left = @gone.get(device) else return false
+  left.at >= @resets_at[0] - ticks_within_settle_time
+    or (left.is_with_hub and (@shown.has(left.place.hub) or @is_due(left.place.hub)))
 }
 
 // One host's real hubs, its agent's messages that are still on their way, and its watcher.

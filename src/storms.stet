@@ -61,8 +61,8 @@ fn settle(host: HostAccess, edit tx: Tx, _host_id: Str) {
   // The news that a device has gone can overtake the news of the reset that caused it.
   since = began_at - settings.Given<Timing>.get().settle_time
   current = tree.of(storage.load(edit tx, host))
-  lost = tx.all<Absence>("select * from {access.absences(host)} order by device")
-    .filter(absence => absence.is_due_to_storm(since, current))
+  absences = tx.all<Absence>("select * from {access.absences(host)} order by device")
+  lost = taken_by_storm(absences, since, current)
   if lost.is_empty() { return }
 
   names = lost.map(absence => absence.departure.device)
@@ -81,8 +81,30 @@ fn settle(host: HostAccess, edit tx: Tx, _host_id: Str) {
 
 data NewAlert is Row { device: Text, hub: Text?, port: Port?, missing_since: Moment }
 
-// Any other device was unplugged while things were calm. A hub that loses power for long only
-// reports its reset when it's back, so its devices count however long ago they left.
+// A hub that the storm took counts with all that left along with it. Any other device was unplugged
+// while things were calm.
+fn taken_by_storm(absences: [Absence], since: Moment, current: tree.Tree) -> List<Absence> {
+  var pending = List<Text>(), left_with = Map<Text, List<Text>>()
+  for absence in absences {
+    Departure { device, hub, left_with_hub, .. } = absence.departure
+    if absence.is_due_to_storm(since, current) {
+      pending.push(device)
+    } else if left_with_hub and hub is some(name) {
+      left_with.get_or_insert(name, []).push(device)
+    }
+  }
+
+  var taken = Set<Text>()
+  while pending.pop() is some(device) {
+    if left_with.swap_remove(device) is some(below) { pending.append(below) }
+    taken.add(device)
+  }
+
+  absences.filter(absence => taken.has(absence.departure.device))
+}
+
+// A hub that loses power for long only reports its reset when it's back, so its devices count
+// however long ago they left.
 fn Absence.is_due_to_storm(self, since: Moment, current: tree.Tree) -> Bool {
   @left_at >= since
     or (@departure.left_with_hub and @departure.hub is some(hub) and current.has(hub))
