@@ -1,6 +1,7 @@
 import keys { KeyChecks }
 import sim
 import server/scenarios { anonymous, kill, start, wait }
+import server/test_db
 import ./lab { on, with_server }
 import ./messages { Notification }
 
@@ -45,6 +46,18 @@ test "a device that's unplugged gets no alert, unless a storm follows within a m
     _ = lab.reset(agent, "a", 1)
     wait(62s)
     expect lab.alerted(admin) == "disk"
+  })
+}
+
+test "a storm that settles forgets the devices that were unplugged on purpose" {
+  with_server(() => {
+    admin = lab.log_in("admin")
+    agent = lab.add_bench(admin)
+    _ = lab.notify(agent, [on("root", 2, none, 4)])
+    wait(62s)
+    _ = lab.reset(agent, "b", 1)
+    wait(62s)
+    expect lab.alerted(admin) == "" and test_db.rows("select device from absence").is_empty()
   })
 }
 
