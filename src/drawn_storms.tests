@@ -3,6 +3,7 @@ import json
 import keys { KeyChecks }
 import random
 import server/scenarios { TestClient, kill, start, wait }
+import server/test_db
 import ./bench { Bench, Message }
 import ./lab
 import ./messages { Notification, Reset }
@@ -164,6 +165,7 @@ data Watch {
   shown: Map<Text, Place> = Map(),
   generations: Map<Text, Int> = Map(),
   resets_at: List<Int> = [],  // The ticks of this storm's resets.
+  settled_at: Int = 0,
   gone: Map<Text, Departure> = Map(),
   alerts: List<Alert> = [],
 }
@@ -206,6 +208,12 @@ fn Watch.pass_time(edit self, now: Int) {
   }
 
   @resets_at.clear()
+  @settled_at = now
+}
+
+// Only a hub's return can make a later storm count a device that an earlier one has passed over.
+fn Watch.may_be_alerted(self) -> List<Text> {
+  @gone.filter((_, left) => left.is_with_hub or left.at >= @settled_at).keys().sorted()
 }
 
 fn Watch.is_due(self, device: Text) -> Bool {
@@ -278,6 +286,8 @@ test "alerts open and close as the rules say, whenever the news arrives" (seed: 
 
     for host in hosts {
       expect alerts_of(admin, host.id, "open") == host.watch.alerts.filter(alert => alert.is_open())
+      kept = test_db.rows("select device from absence where host_id = {host.id} order by device")
+      expect kept.filter_map(row => row[0]) == host.watch.may_be_alerted()
     }
   })
 }
