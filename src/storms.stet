@@ -60,6 +60,10 @@ fn settle(host: HostAccess, edit tx: Tx, _host_id: Str) {
 
   // The news that a device has gone can overtake the news of the reset that caused it.
   since = began_at - settings.Given<Timing>.get().settle_time
+
+  // These were unplugged on purpose, so no later storm would count them either.
+  tx.execute("delete from {access.absences(host)} where left_at < {since} and not left_with_hub")
+
   current = tree.of(storage.load(edit tx, host))
   absences = tx.all<Absence>("select * from {access.absences(host)} order by device")
   lost = taken_by_storm(absences, since, current)
@@ -81,8 +85,7 @@ fn settle(host: HostAccess, edit tx: Tx, _host_id: Str) {
 
 data NewAlert is Row { device: Text, hub: Text?, port: Port?, missing_since: Moment }
 
-// A hub that the storm took counts with all that left along with it. Any other device was unplugged
-// while things were calm.
+// A hub that the storm took counts with all that left along with it.
 fn taken_by_storm(absences: [Absence], since: Moment, current: tree.Tree) -> List<Absence> {
   var pending = List<Text>(), left_with = Map<Text, List<Text>>()
   for absence in absences {
