@@ -1,11 +1,13 @@
 #!/usr/bin/env python3
 # Runs two copies of the built server on one database, through a storm on every host at once, and
 # then through the largest uploads and the fullest host that the limits allow.
+import contextlib
 import http.client
 import json
 import os
 import random
 import subprocess
+import threading
 import time
 from concurrent.futures import ThreadPoolExecutor
 
@@ -20,9 +22,9 @@ def call(method, path, token=None, body=None, port=None):
     connection = http.client.HTTPConnection("127.0.0.1", port or random.choice(PORTS), timeout=60)
     connection.request(method, path, None if body is None else json.dumps(body), headers)
     response = connection.getresponse()
-    reply = json.loads(response.read())
+    reply = response.read()
     connection.close()
-    return response.status, reply
+    return response.status, reply if path == "/healthz" else json.loads(reply)
 
 
 def ok(*arguments):
@@ -72,6 +74,25 @@ def timed(name, work):
     result = work()
     print(f"{name}: {time.monotonic() - began:.2f} s", flush=True)
     return result
+
+
+@contextlib.contextmanager
+def staying_healthy():
+    """A server says that it's down once a request has held one of its cores for 2 s."""
+    is_done = threading.Event()
+
+    def watch():
+        while not is_done.wait(0.1):
+            for port in PORTS:
+                assert call("GET", "/healthz", port=port)[0] == 200, "a server said that it was down"
+
+    with ThreadPoolExecutor(1) as pool:
+        watching = pool.submit(watch)
+        try:
+            yield
+        finally:
+            is_done.set()
+        watching.result()
 
 
 def chain_of_hubs(generation):
@@ -132,9 +153,13 @@ def fullest_host(admin):
     status, reply = call("POST", "/uploads", key, {"notifications": [on(names[0], 1, "one too many", 7_000)]})
     assert (status, reply["code"]) == (409, "host_full"), reply
 
+    flickers = [on(names[0], 255, names[1], 0, generation) for generation in range(1, 1_001)]
+    with staying_healthy():
+        timed("1,000 flickers", lambda: ok("POST", "/uploads", key, {"notifications": flickers}))
+
     resets = [{"hub": name, "generation": 1} for name in names[-1_000:][::-1]]
     timed("1,000 resets", lambda: ok("POST", "/uploads", key, {"resets": resets}))
-    resets = [{"hub": name, "generation": 1} for name in names[:1_000]]
+    resets = [{"hub": name, "generation": 1_001} for name in names[:1_000]]
     timed("1,000 resets from the top", lambda: ok("POST", "/uploads", key, {"resets": resets}))
     assert len(tree(admin, host_id)) == 1
     wait_until(lambda: len(open_alerts(admin, f"host_id={host_id}")) == len(names) - 1)
