@@ -154,8 +154,7 @@ def fullest_host(admin):
     assert (status, reply["code"]) == (409, "host_full"), reply
 
     flickers = [on(names[0], 255, names[1], 0, generation) for generation in range(1, 1_001)]
-    with staying_healthy():
-        timed("1,000 flickers", lambda: ok("POST", "/uploads", key, {"notifications": flickers}))
+    timed("1,000 flickers", lambda: ok("POST", "/uploads", key, {"notifications": flickers}))
 
     resets = [{"hub": name, "generation": 1} for name in names[-1_000:][::-1]]
     timed("1,000 resets", lambda: ok("POST", "/uploads", key, {"resets": resets}))
@@ -163,6 +162,22 @@ def fullest_host(admin):
     timed("1,000 resets from the top", lambda: ok("POST", "/uploads", key, {"resets": resets}))
     assert len(tree(admin, host_id)) == 1
     wait_until(lambda: len(open_alerts(admin, f"host_id={host_id}")) == len(names) - 1)
+
+
+def flickering_host(admin, hub_count, port_count):
+    """Hubs in a chain, whose other ports are all in use, and a root that keeps resetting."""
+    host_id, key = add_host(admin, f"flickering-{hub_count}-{port_count}")
+    hubs = [f"{i:0128}" for i in range(hub_count)]
+    links = [(hub, 1, below) for hub, below in zip(hubs, hubs[1:])]
+    links += [(hub, port, f"{i}.{port}".zfill(128)) for i, hub in enumerate(hubs) for port in range(2, port_count + 1)]
+    ok("POST", "/uploads", key, {"hubs": [{"hub": hub, "ports": port_count, "is_root": hub == hubs[0]} for hub in hubs]})
+    news = [on(*link, 1 + i) for i, link in enumerate(links)]
+    for start in range(0, len(news), 1_000):
+        ok("POST", "/uploads", key, {"notifications": news[start : start + 1_000]})
+
+    flickers = [on(hubs[0], 1, hubs[1], 0, generation) for generation in range(1, 1_001)]
+    timed(f"1,000 flickers of {len(links)} devices", lambda: ok("POST", "/uploads", key, {"notifications": flickers}))
+    assert len(tree(admin, host_id)) == 1 + len(links) - (port_count - 1)
 
 
 def passing_devices(admin, has_resets):
@@ -180,11 +195,14 @@ servers = [subprocess.Popen([os.environ["PROGRAM"]], env={**settings, "PORT": st
 try:
     wait_until(lambda: all(is_up(port) for port in PORTS))
     admin = ok("POST", "/login", None, {"name": "admin", "password": PASSWORD})["token"]
-    storm_everywhere(admin)
-    crowd_on_one_host(admin)
-    fullest_host(admin)
-    timed("22,000 devices on one port", lambda: passing_devices(admin, has_resets=True))
-    timed("the same with no resets", lambda: passing_devices(admin, has_resets=False))
+    with staying_healthy():
+        storm_everywhere(admin)
+        crowd_on_one_host(admin)
+        fullest_host(admin)
+        for shape in [(39, 255), (1_000, 9), (800, 1)]:
+            flickering_host(admin, *shape)
+        timed("22,000 devices on one port", lambda: passing_devices(admin, has_resets=True))
+        timed("the same with no resets", lambda: passing_devices(admin, has_resets=False))
 finally:
     for server in servers:
         server.terminate()
