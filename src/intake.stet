@@ -14,6 +14,13 @@ pub data Upload is Json {
 // What became of each message, in the order that they were sent.
 pub data Receipt is Json { resets: List<Outcome>, notifications: List<Outcome> }
 
+// Counts the new generations that its messages name. It can't cause more resets than that.
+pub fn Upload.count_resets(self, known: Topology) -> Size {
+  named = @resets.map(reset => (reset.hub, reset.generation))
+    + @notifications.map(news => (news.hub, news.parent_generation))
+  Set.of(named).count(((hub, generation)) => generation > known.generation_of(hub))
+}
+
 // A message that's refused doesn't stop the others, or its agent would be stuck sending them again.
 pub fn apply(edit known: Topology, sent: Upload) -> Receipt {
   claim result.resets.size == sent.resets.size

@@ -14,7 +14,11 @@ const max_rows_per_host = 20_000
 const gone_devices_kept = 1_000
 
 // Locks the host's topology, lets `change` edit it, and saves the rows that differ.
-pub fn update<T: Owned>(edit tx: Tx, host: HostAccess, change: pure fn(edit Topology) -> T) -> T {
+pub fn update<T: Owned>(
+  edit tx: Tx,
+  host: HostAccess,
+  change: pure fn(edit Topology) -> T fails error.Error,
+) -> T {
   key = db_group.owned_tables(access.hubs(host))
     .with_table(access.reports(host))
     .with_table(access.sightings(host))
@@ -28,7 +32,10 @@ pub fn update<T: Owned>(edit tx: Tx, host: HostAccess, change: pure fn(edit Topo
 }
 
 // These claims are proved for every `change` that the program passes.
-fn keep_rules<T: Owned>(edit rows: Rows, change: pure fn(edit Topology) -> T) -> T {
+fn keep_rules<T: Owned>(
+  edit rows: Rows,
+  change: pure fn(edit Topology) -> T fails error.Error,
+) -> T {
   claim if succeeds { rows.has_right_ids() }
 
   // A saved generation never falls.
@@ -49,7 +56,7 @@ fn keep_rules<T: Owned>(edit rows: Rows, change: pure fn(edit Topology) -> T) ->
   changed = change(edit edited)
   edited.forget_old_devices(gone_devices_kept)
   rows = rows_of(edited)
-  if rows.hubs.size + rows.reports.size + rows.sightings.size > max_rows_per_host {
+  if edited.size() > max_rows_per_host {
     fail error.conflict("This host has too many hubs, ports and devices.", code: "host_full")
   }
 

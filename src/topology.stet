@@ -66,6 +66,11 @@ pub fn restore(
   Topology { hubs, sightings, losses }
 }
 
+// Counts its hubs, reported ports and sightings, which are all that a reset may look through.
+pub fn Topology.size(self) -> Int {
+  @hubs.size + @hubs.map((_, hub) => hub.reports.size).sum() + @sightings.size
+}
+
 pub fn Topology.is_root(self, hub: Str) -> Bool { @hubs.get(hub)?.is_root else false }
 
 pub fn Topology.generation_of(self, hub: Str) -> Generation { @hubs.get(hub)?.generation else 0 }
@@ -103,11 +108,7 @@ pub fn Topology.reset(edit self, reset: Reset) -> Outcome {
   if reset.generation < current { return :stale }
   if reset.generation == current { return :superseded }
 
-  below = @devices_below(reset.hub)
-  for device, edit sighting in @sightings {
-    if below.has(device) { sighting.is_cut_off = true }
-  }
-
+  cut_off_below(edit @sightings, @hubs, reset.hub)
   record_losses(edit @losses, @sightings, reset.hub)
   @sightings.retain((_, sighting) => sighting.hub != reset.hub)
   edit hub = @hubs.get_or_insert(reset.hub, Hub {})
@@ -129,20 +130,20 @@ fn record_losses(edit losses: Map<Name, Loss>, sightings: Map<Name, Sighting>, h
   }
 }
 
-// This follows the reports and not the tree, since `top` may be detached itself.
-fn Topology.devices_below(self, top: Name) -> Set<Name> {
-  var below = Set<Name>(), pending: List<Name> = [top]
+// This follows the reports and not the tree, since `top` may be detached itself. A device is only
+// reached from the one port where it was last seen, so only `top` could be reached twice.
+fn cut_off_below(edit sightings: Map<Name, Sighting>, hubs: Map<Name, Hub>, top: Str) {
+  var pending: List<Str> = [top]
   while pending.pop() is some(name) {
-    hub = @hubs.get(name) else continue
-    for _, report in hub.reports {
+    hub = hubs.get(name) else continue
+    for port, report in hub.reports {
       device = report.device else continue
-      if below.has(device) or @sightings.get(device)?.hub != name { continue }
-      below.add(device)
-      pending.push(device)
+      edit seen = sightings.get(device) else continue
+      if seen.port != port or seen.hub != name { continue }
+      seen.is_cut_off = true
+      if device != top { pending.push(device) }
     }
   }
-
-  below
 }
 
 pub fn Topology.notify(edit self, news: Notification) -> Outcome {

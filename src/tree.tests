@@ -70,6 +70,13 @@ test "two hubs can swap places, though they're below each other until all the ne
   expect drawn(topology) == "b.1=a root.1=b"
 }
 
+test "a hub can reset while it's reported to be below itself" {
+  var topology = after([on("a", 1, "b", 1), on("b", 1, "a", 2), on("b", 2, "disk", 3)])
+  _ = topology.reset(Reset { hub: "a", generation: 1 })
+  topology.hear([on("root", 1, "b", 4)])
+  expect drawn(topology) == "root.1=b"
+}
+
 test "a root is never on a port" {
   expect drawn(after([on("root", 1, "a", 1), on("a", 1, "root", 2)])) == "root.1=a"
 }

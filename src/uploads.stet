@@ -1,4 +1,5 @@
 // The route that agents send their messages to.
+import error
 import server/db { Tx }
 import server/http
 import server/verbs { Verbs }
@@ -8,9 +9,14 @@ import ./history
 import ./intake { Receipt, Upload }
 import ./storage
 import ./storms
+import ./topology { Topology }
 
-// Each reset looks through its host's devices, so 1,000 of them on a full host take seconds.
+// The largest upload to a full host takes about a second, and more on a slow machine.
 pub const cpu_limit = 10s
+
+// Each reset looks through its host's rows, while other requests wait for that core. This allows a
+// whole upload of resets on a host with 2,000 rows, and 100 on a full one.
+const max_rows_for_resets = 2_000_000
 
 pub fn add_routes(edit router: http.Router<Text>) {
   options = http.Options { ..access.for_agents, max_body: 1 << 20, cpu: cpu_limit }
@@ -31,6 +37,7 @@ fn upload(agent: Agent, edit tx: Tx, sent: Upload) -> Receipt {
 
   host = access.host_of_agent(edit tx, agent)
   (receipt, made) = storage.update(edit tx, host, known => {
+    limit_resets(known, sent)
     before = copy known
     (intake.apply(edit known, sent), changes.between(before, known))
   })
@@ -38,4 +45,14 @@ fn upload(agent: Agent, edit tx: Tx, sent: Upload) -> Receipt {
   history.record(edit tx, host, made)
   storms.follow(edit tx, host, made)
   receipt
+}
+
+fn limit_resets(known: Topology, sent: Upload) {
+  if sent.count_resets(known) * known.size() > max_rows_for_resets {
+    fail error.new(
+      413,
+      "This host is too large for so many resets at once.",
+      code: "too_many_resets",
+    )
+  }
 }

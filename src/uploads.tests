@@ -117,3 +117,25 @@ test "a host remembers only so many of the devices that have left their ports" {
       == [["1001", "209"]]
   })
 }
+
+test "a large host takes only so many resets at once, and a repeated one doesn't count" {
+  with_server(() => {
+    admin = lab.log_in("admin")
+    agent = lab.add_bench(admin)
+    for first in [0, 831] {
+      news = List.filled_by(831, i => on("hub {first + i}", 1, "device {first + i}", 9 + first + i))
+      expect lab.notify(agent, news).status() == 200
+    }
+
+    // With these, the host has 5,000 rows.
+    expect lab.notify(agent, [on("root", 3, "x", 4), on("root", 4, "y", 5)]).status() == 200
+    expect lab.notify(agent, [on("a", 2, none, 6), on("a", 3, none, 7)]).status() == 200
+
+    flickers = List.filled_by(401, i => on("a", 1, "phone", 2_000 + i, generation: 1 + i))
+    expect lab.notify(agent, flickers).text_at("code") == "too_many_resets"
+    expect lab.devices(admin) == "root a disk mouse x y"
+    expect lab.notify(agent, flickers[1..] + flickers[2..]).status() == 200
+    expect lab.notify(agent, flickers).status() == 200
+    expect lab.devices(admin) == "root a phone mouse x y"
+  })
+}

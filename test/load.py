@@ -7,7 +7,6 @@ import json
 import os
 import random
 import subprocess
-import threading
 import time
 from concurrent.futures import ThreadPoolExecutor
 
@@ -76,23 +75,12 @@ def timed(name, work):
     return result
 
 
-@contextlib.contextmanager
-def staying_healthy():
-    """A server says that it's down once a request has held one of its cores for 2 s."""
-    is_done = threading.Event()
-
-    def watch():
-        while not is_done.wait(0.1):
-            for port in PORTS:
-                assert call("GET", "/healthz", port=port)[0] == 200, "a server said that it was down"
-
-    with ThreadPoolExecutor(1) as pool:
-        watching = pool.submit(watch)
-        try:
-            yield
-        finally:
-            is_done.set()
-        watching.result()
+def send_in_parts(key, kind, messages):
+    """A large host refuses them at once, and takes them 100 at a time."""
+    status, reply = call("POST", "/uploads", key, {kind: messages})
+    assert (status, reply.get("code")) == (413, "too_many_resets"), (status, reply)
+    for start in range(0, len(messages), 100):
+        ok("POST", "/uploads", key, {kind: messages[start : start + 100]})
 
 
 def chain_of_hubs(generation):
@@ -153,31 +141,15 @@ def fullest_host(admin):
     status, reply = call("POST", "/uploads", key, {"notifications": [on(names[0], 1, "one too many", 7_000)]})
     assert (status, reply["code"]) == (409, "host_full"), reply
 
-    flickers = [on(names[0], 255, names[1], 0, generation) for generation in range(1, 1_001)]
-    timed("1,000 flickers", lambda: ok("POST", "/uploads", key, {"notifications": flickers}))
+    flickers = [on(names[0], 255, names[1], 0, generation) for generation in range(1, 102)]
+    timed("101 flickers", lambda: send_in_parts(key, "notifications", flickers))
 
     resets = [{"hub": name, "generation": 1} for name in names[-1_000:][::-1]]
-    timed("1,000 resets", lambda: ok("POST", "/uploads", key, {"resets": resets}))
-    resets = [{"hub": name, "generation": 1_001} for name in names[:1_000]]
-    timed("1,000 resets from the top", lambda: ok("POST", "/uploads", key, {"resets": resets}))
+    timed("1,000 resets", lambda: send_in_parts(key, "resets", resets))
+    resets = [{"hub": name, "generation": 102} for name in names[:1_000]]
+    timed("1,000 resets from the top", lambda: send_in_parts(key, "resets", resets))
     assert len(tree(admin, host_id)) == 1
     wait_until(lambda: len(open_alerts(admin, f"host_id={host_id}")) == len(names) - 1)
-
-
-def flickering_host(admin, hub_count, port_count):
-    """Hubs in a chain, whose other ports are all in use, and a root that keeps resetting."""
-    host_id, key = add_host(admin, f"flickering-{hub_count}-{port_count}")
-    hubs = [f"{i:0128}" for i in range(hub_count)]
-    links = [(hub, 1, below) for hub, below in zip(hubs, hubs[1:])]
-    links += [(hub, port, f"{i}.{port}".zfill(128)) for i, hub in enumerate(hubs) for port in range(2, port_count + 1)]
-    ok("POST", "/uploads", key, {"hubs": [{"hub": hub, "ports": port_count, "is_root": hub == hubs[0]} for hub in hubs]})
-    news = [on(*link, 1 + i) for i, link in enumerate(links)]
-    for start in range(0, len(news), 1_000):
-        ok("POST", "/uploads", key, {"notifications": news[start : start + 1_000]})
-
-    flickers = [on(hubs[0], 1, hubs[1], 0, generation) for generation in range(1, 1_001)]
-    timed(f"1,000 flickers of {len(links)} devices", lambda: ok("POST", "/uploads", key, {"notifications": flickers}))
-    assert len(tree(admin, host_id)) == 1 + len(links) - (port_count - 1)
 
 
 def passing_devices(admin, has_resets):
@@ -190,20 +162,28 @@ def passing_devices(admin, has_resets):
     assert [each["device"] for each in tree(admin, host_id)] == ["root", "device21999"]
 
 
-settings = {**os.environ, "ADMIN_NAME": "admin", "ADMIN_PASSWORD": PASSWORD, "SETTLE_TIME": "5s"}
-servers = [subprocess.Popen([os.environ["PROGRAM"]], env={**settings, "PORT": str(port)}) for port in PORTS]
-try:
-    wait_until(lambda: all(is_up(port) for port in PORTS))
-    admin = ok("POST", "/login", None, {"name": "admin", "password": PASSWORD})["token"]
-    with staying_healthy():
-        storm_everywhere(admin)
-        crowd_on_one_host(admin)
-        fullest_host(admin)
-        for shape in [(39, 255), (1_000, 9), (800, 1)]:
-            flickering_host(admin, *shape)
-        timed("22,000 devices on one port", lambda: passing_devices(admin, has_resets=True))
-        timed("the same with no resets", lambda: passing_devices(admin, has_resets=False))
-finally:
-    for server in servers:
-        server.terminate()
-        server.wait()
+@contextlib.contextmanager
+def two_servers():
+    """Gives the admin's token."""
+    settings = {**os.environ, "ADMIN_NAME": "admin", "ADMIN_PASSWORD": PASSWORD, "SETTLE_TIME": "5s"}
+    servers = [subprocess.Popen([os.environ["PROGRAM"]], env={**settings, "PORT": str(port)}) for port in PORTS]
+    try:
+        wait_until(lambda: all(is_up(port) for port in PORTS))
+        yield ok("POST", "/login", None, {"name": "admin", "password": PASSWORD})["token"]
+    finally:
+        for server in servers:
+            server.terminate()
+            server.wait()
+
+
+def run_all(admin):
+    storm_everywhere(admin)
+    crowd_on_one_host(admin)
+    fullest_host(admin)
+    timed("22,000 devices on one port", lambda: passing_devices(admin, has_resets=True))
+    timed("the same with no resets", lambda: passing_devices(admin, has_resets=False))
+
+
+if __name__ == "__main__":
+    with two_servers() as admin:
+        run_all(admin)

@@ -1,0 +1,59 @@
+#!/usr/bin/env python3
+# Checks that no upload holds a core for so long that its server says it's down, all through
+# test/load.py and on hosts of other shapes. It takes over a minute. After `stet build`, run:
+#
+#     DATA=$(mktemp -d) PORT=8080 PROGRAM=tmp/main kit/bin/with-database slow/stalls.py
+import contextlib
+import pathlib
+import sys
+import threading
+from concurrent.futures import ThreadPoolExecutor
+
+sys.dont_write_bytecode = True
+sys.path.insert(0, str(pathlib.Path(__file__).resolve().parent.parent / "test"))
+from load import PORTS, add_host, call, ok, on, run_all, send_in_parts, timed, tree, two_servers
+
+
+@contextlib.contextmanager
+def staying_healthy():
+    """A server says that it's down once a request has held one of its cores for a second."""
+    is_done = threading.Event()
+
+    def watch():
+        while not is_done.wait(0.1):
+            for port in PORTS:
+                assert call("GET", "/healthz", port=port)[0] == 200, "a server said that it was down"
+
+    with ThreadPoolExecutor(1) as pool:
+        watching = pool.submit(watch)
+        try:
+            yield
+        finally:
+            is_done.set()
+        watching.result()
+
+
+def flickering_host(admin, hub_count, port_count, is_large):
+    """Hubs in a chain, whose other ports are all in use, and a root that keeps resetting."""
+    host_id, key = add_host(admin, f"flickering-{hub_count}-{port_count}")
+    hubs = [f"{i:0128}" for i in range(hub_count)]
+    links = [(hub, 1, below) for hub, below in zip(hubs, hubs[1:])]
+    links += [(hub, port, f"{i}.{port}".zfill(128)) for i, hub in enumerate(hubs) for port in range(2, port_count + 1)]
+    ok("POST", "/uploads", key, {"hubs": [{"hub": hub, "ports": port_count, "is_root": hub == hubs[0]} for hub in hubs]})
+    news = [on(*link, 1 + i) for i, link in enumerate(links)]
+    for start in range(0, len(news), 1_000):
+        ok("POST", "/uploads", key, {"notifications": news[start : start + 1_000]})
+
+    flickers = [on(hubs[0], 1, hubs[1], 0, generation) for generation in range(1, 1_001)]
+    if is_large:
+        send_in_parts(key, "notifications", flickers)
+    else:
+        ok("POST", "/uploads", key, {"notifications": flickers})
+    assert len(tree(admin, host_id)) == 1 + len(links) - (port_count - 1)
+
+
+with two_servers() as admin, staying_healthy():
+    run_all(admin)
+    timed("the widest host", lambda: flickering_host(admin, 39, 255, is_large=True))
+    timed("1,000 hubs of 9 ports", lambda: flickering_host(admin, 1_000, 9, is_large=True))
+    timed("the largest host with no limit on resets", lambda: flickering_host(admin, 667, 1, is_large=False))
