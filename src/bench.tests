@@ -19,6 +19,7 @@ pub data Bench {
   agent: Agent,
   plugged: Map<Int, (Int, Int)> = Map(),  // Each device's hub and port.
   generations: List<Int> = List.filled(hub_count, 0),
+  unnoticed: List<(Int, Int)> = [],  // Ports that were emptied while their hub was unplugged.
   sent: List<Message> = [],
 }
 
@@ -43,6 +44,8 @@ fn Bench.notify(edit self, hub: Int, port: Int, device: Int?) {
 fn Bench.announce(edit self, device: Int) {
   (hub, port) = @plugged[device]
   @notify(hub, port, device)
+  for place in @unnoticed.filter(it => it.0 == device) { @notify(place.0, place.1, none) }
+  @unnoticed.retain(it => it.0 != device)
   for child, (parent, _) in copy @plugged {
     if parent == device { @announce(child) }
   }
@@ -55,9 +58,8 @@ pub fn Bench.plug(edit self, device: Int, hub: Int, port: Int) {
 }
 
 pub fn Bench.unplug(edit self, device: Int) {
-  if not @is_live(device) { return }
   (hub, port) = @plugged.swap_remove(device) else return
-  @notify(hub, port, none)
+  if @is_live(hub) { @notify(hub, port, none) } else { @unnoticed.push((hub, port)) }
 }
 
 pub fn Bench.reset(edit self, top: Int) {
