@@ -177,8 +177,12 @@ pub fn old_news_does_not_undo_a_loss(
   var topology = copy start
   _ = topology.reset(reset)
   _ = topology.notify(news)
+
+  // The loss keeps the news from leaving a sighting, and only a sighting can place a device.
+  is_old = was.hub == reset.hub and news.sequence <= was.attached_at
+  prove if is_old { not topology.sightings.has(device) }
   now = tree.of(topology)
-  proof_only(if was.hub == reset.hub and news.sequence <= was.attached_at { not now.has(device) })
+  proof_only(if is_old { not now.has(device) })
 }
 
 spec fn is_below(places: Map<Name, Place>, device: Name, top: Name, levels: Int) -> Bool {

@@ -133,6 +133,11 @@ fn record_losses(edit losses: Map<Name, Loss>, sightings: Map<Name, Sighting>, h
 // This follows the reports and not the tree, since `top` may be detached itself. A device is only
 // reached from the one port where it was last seen, so only `top` could be reached twice.
 fn cut_off_below(edit sightings: Map<Name, Sighting>, hubs: Map<Name, Hub>, top: Str) {
+  claim every device: Name {
+    (was, now) = ((old sightings).get(device), sightings.get(device))
+    now?.hub == was?.hub and now?.port == was?.port and now?.sequence == was?.sequence
+  }
+
   var pending: List<Str> = [top]
   while pending.pop() is some(name) {
     hub = hubs.get(name) else continue
