@@ -2,17 +2,8 @@
 
 ## Open questions about the spec
 
-- **Whose generation does a notification carry?** It's read as that of the hub which the notification names, since that hub is the parent of the port and its device.
-- **Can sequence numbers be compared across ports?** The spec only compares them on one port. But something has to decide when two ports claim one device, and whether news from below a hub is from before its reset or after. So an agent has to number all of its host's notifications from one rising counter, and a hub before what's below it, as README.md says under Numbering. Can the real agents do that? If they number from the bottom up, devices stay out of the tree after a reset. Taking that news would bring back lost devices for an agent that misses a lower hub's reset, since the two send the same messages. If they number each port by itself, it goes wrong both ways: a device that's there can stay out after a reset, and one that's gone can come back with its hub.
-- **Does "in one generation" cover news that brings a reset to another hub?** Not here. With `a` on `root` in generation 0, send `root/1=a` and `a/1=disk` in generation 1, both as number 1. The disk shows if its news comes second, and not if it comes first, since then it looks like news from before `root`'s reset. With README.md's numbering, every order ends the same once all of the news is in.
-- **How is a reset reported?** By any message that gives a hub a newer generation, apart from a notification that's refused for its port or device. What happens to generations when an agent restarts? If they start again, all of its news is stale until they pass the old ones, and the only cure is to retire the host and add it again.
-- **Does a reset raise the generations of the hubs below it?** Not here, since only the agent knows their numbers. It should report each of those resets too. If it doesn't, their old devices are still detached, and their late news is ignored if it's numbered before the reset. That fails if such a hub comes back under another parent while the reset's news, or news from before it, is still on its way. Nothing then shows that a device's news is old, so it counts until the port's next notification.
-- **Does a hub always reset when it's plugged in again?** Not here, so its old devices show as soon as it does. If its reset's news is just behind, a device that's still missing has its alert closed as returned, and then gets a second. The alternative is to hide them until they're reported again.
-- **Should a declaration have a number?** The spec gives it none, so an old one that's sent again can't be told from a correction. The last to arrive wins.
 - **When has a storm settled?** After `SETTLE_TIME`, a minute by default, in which none of the host's hubs has reset. So a hub that never stops resetting holds back all of its host's alerts. Should there be a longest wait?
 - **Which missing devices did a storm take?** Messages have no times, so it goes by when the news arrives (below). A device gets no alert if its port is reported empty after the storm has settled, or ahead of its hub's in a long power cut. The alternative is an alert for every device that stays away, including those unplugged on purpose.
-- **May a hub that has gone be forgotten?** Not here, since its old news would no longer be stale. So each keeps its rows, and a host that sees thousands of different hubs fills up for good.
-- **How are technicians alerted?** The spec names no mail or pager, so an alert is listed for them, and logged.
 
 ## Rules that must always hold
 
@@ -25,21 +16,29 @@
 7. Only a technician who is signed in sees trees, history or alerts.
 8. An upload changes nothing when it's sent again, whatever resets and notifications came between, as long as its host remembers the devices that it names (below).
 9. A device that belongs in the tree is there, in any order of arrival, if its agent keeps to README.md's numbering.
+10. At least one admin always remains.
 
 ## Other rules
 
+- A hub resets with any message that gives it a newer generation, apart from a notification that's refused for its port or device.
+- A reset doesn't raise the generations of the hubs below it. If the agent doesn't report their resets too, their old devices are still detached, and their late news is ignored if it's numbered before the reset. But if such a hub comes back under another parent while the reset's news, or news from before it, is still on its way, a device's old news counts until its port's next notification.
+- The order of arrival can matter for a notification that brings news of a reset. With `a` on `root` in generation 0, send `root/1=a` and `a/1=disk` in generation 1, both as number 1. The disk shows only if its news comes second. With README.md's numbering, every order ends the same once all of the news is in.
 - A device that two ports claim is on the one with the higher sequence number. If it then leaves that port, or that port's hub resets, it doesn't return to the other, even if the other's news arrives late or again.
 - A host remembers every device that a port still reports. Of the rest, it remembers the 1,000 with the highest numbers that left their ports, and another 1,000 that their own hub's reset took. Old news of any other counts as new.
 - If an agent uses one number twice, names and port numbers break the tie, and a device beats an empty port.
 - Hubs that are reported to be below each other are all left out of the tree until later news breaks the loop. Refusing the last report would lose it when two hubs really swap places.
 - A port that's reported to hold a root hub is shown as empty.
 - A hub's notifications are kept if they overtake its declaration, and show once it's declared and attached. One for a port that it turns out not to have doesn't show, but still takes its device off an earlier port.
-- The last declaration of a hub to arrive wins, so a wrong count can be corrected. A repeat of the wrong one undoes that.
+- A declaration has no number. The last of a hub's to arrive wins, so a wrong count can be corrected. A repeat of the wrong one undoes that.
 - A hub that's unplugged or moved with no reset keeps its devices, which show again when it does. Those that were numbered before a reset of a hub that's now above them, or whose news arrived before a reset of one that was, have to be reported again.
+- So a replugged hub shows its old devices until its reset's news arrives. One that's still missing has its alert closed as returned, and then gets a new one.
 - A malformed message gets its whole upload a 400, and nothing in it is applied.
 - A host may have 20,000 hubs, reported ports and remembered devices in all, not counting the devices that their own hub's reset took. An upload that would pass that gets 409 `host_full`. A hub's reset frees its ports and the devices last seen on them.
+- A hub is never forgotten, since its old news would no longer be stale. So a host that sees thousands of different hubs fills up for good.
 - The history has each upload's net change, timed by its arrival. So a device that comes and goes in one upload isn't in it. Nothing in it is ever deleted.
 - A storm begins when a reset arrives, and each further reset on that host prolongs it.
 - When a storm settles, a device that's out of the tree gets an alert if it left during the storm, or up to `SETTLE_TIME` before. So does one that left earlier along with its hub, if that hub is back or gets an alert too. Any other counts as unplugged on purpose.
+- An alert is listed for technicians, and logged. It isn't sent anywhere.
 - Retiring a host ends its storm with no alerts, and frees its name. Alerts that it already has stay open until they're acknowledged.
-- An admin can't be removed, and technicians whom an admin adds aren't admins. To add another admin, start the server with a new `ADMIN_NAME`.
+- Technicians whom an admin adds aren't admins. To add another admin, start the server with a new `ADMIN_NAME`.
+- Only another admin can remove an admin, and has to give their own password. The removed account's sessions end at once. The hosts' keys that it issued still work, the alerts that it acknowledged stay so, and its `ADMIN_NAME` doesn't bring it back.
