@@ -1,9 +1,10 @@
+import json
 import keys { KeyChecks }
 import sim
-import server/scenarios { anonymous, kill, start, wait }
+import server/scenarios { TestClient, anonymous, kill, start, wait }
 import server/test_db
 import ./lab { on, with_server }
-import ./messages { Notification }
+import ./messages { Declaration, Notification }
 
 with scenarios
 with Keys, KeyChecks = lab.database_keys()
@@ -92,6 +93,70 @@ test "a hub that was off for long comes back without the hub below it, or that h
     for notification in news { _ = lab.notify(agent, [notification]) }
     wait(62s)
     expect lab.alerted(admin) == "camera b"
+  })
+}
+
+// Adds a host that has been calm for ten minutes, with a disk and a camera on the hub "a", a phone
+// on "b", and a spare hub "c".
+fn add_calm_host(admin: TestClient) -> TestClient {
+  agent = lab.add_host(admin, "bench-1")
+  hubs = ["root", "a", "b", "c"].map(hub => Declaration { hub, ports: 4, is_root: hub == "root" })
+  expect agent.post("/uploads", json.object().put("hubs", hubs).finish()).status() == 200
+  _ = lab.notify(agent, [
+    on("root", 1, "a", 1),
+    on("root", 2, "b", 2),
+    on("a", 1, "disk", 3),
+    on("a", 2, "cam", 4),
+    on("b", 1, "phone", 5),
+  ])
+  scenarios.move_clock(10m)
+  agent
+}
+
+test "a device whose port is reported empty up to a minute before its hub's left along with it" {
+  with_server(() => {
+    admin = lab.log_in("admin")
+    agent = add_calm_host(admin)
+    gap = each(1s, 59s, 61s, 2m)
+    _ = lab.notify(agent, [on("a", 1, none, 6)])
+    wait(gap)
+    _ = lab.notify(agent, [on("root", 1, none, 7)])
+    wait(5m)
+    expect lab.alerted(admin) == ""
+
+    _ = lab.reset(agent, "a", 1)
+    _ = lab.notify(agent, [on("root", 1, "a", 8), on("a", 2, "cam", 9, generation: 1)])
+    wait(62s)
+    expect lab.alerted(admin, "?show=all") == if gap < 1m { "disk" } else { "" }
+    if gap < 1m {
+      listed = admin.get("/alerts")
+      expect listed.text_at("items.0.hub") == "a" and listed.int_at("items.0.port") == 1
+      expect listed.text_at("items.0.missing_since")
+        == admin.get("/hosts/1/history?device=disk").text_at("items.0.at")
+    }
+  })
+}
+
+test "a power cut that's reported from the bottom up may take a minute at each level" {
+  with_server(() => {
+    admin = lab.log_in("admin")
+    agent = add_calm_host(admin)
+    _ = lab.notify(agent, [on("a", 3, "c", 6), on("c", 1, "probe", 7)])
+    _ = lab.notify(agent, [on("c", 1, none, 8)])
+    wait(40s)
+    _ = lab.notify(agent, [on("a", 3, none, 9)])
+    wait(40s)
+    _ = lab.notify(agent, [on("root", 1, none, 10)])
+    wait(5m)
+
+    _ = lab.reset(agent, "a", 1)
+    _ = lab.notify(agent, [
+      on("root", 1, "a", 11),
+      on("a", 1, "disk", 12, generation: 1),
+      on("a", 2, "cam", 13, generation: 1),
+    ])
+    wait(62s)
+    expect lab.alerted(admin, "?show=all") == "probe c"
   })
 }
 
