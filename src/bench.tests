@@ -23,7 +23,7 @@ pub data Bench {
   sent: List<Message> = [],
 }
 
-fn Bench.is_below(self, device: Int, top: Int) -> Bool {
+pub fn Bench.is_below(self, device: Int, top: Int) -> Bool {
   (hub, _) = @plugged.get(device) else return false
   hub == top or @is_below(hub, top)
 }

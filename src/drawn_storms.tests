@@ -129,10 +129,8 @@ fn Bench.plug_some(edit self, edit rng: random.Rng, tries: Int) {
   }
 }
 
-test "a power cut of any length leaves one alert for each device that it took, at any depth" (
-  seed: Seed,
-) {
-  set_time_limit(5m)
+// Hub 1 loses its power, with most of the devices below it, and comes back with some of them.
+fn check_power_cut(seed: Seed, report_cut: fn(TestClient, edit Bench, edit random.Rng)) {
   lab.with_setting(settle_time, () => {
     admin = lab.log_in("admin")
     agent = add_host(admin, "bench-1")
@@ -141,8 +139,7 @@ test "a power cut of any length leaves one alert for each device that it took, a
     real.plug_some(edit rng, 100)
     before = copy real
     upload(agent, real.sent)
-    real.unplug(1)
-    upload(agent, real.sent[before.sent.size..])
+    report_cut(agent, edit real, edit rng)
     wait(tick * rng.below(10))
 
     told = real.sent.size
@@ -159,6 +156,37 @@ test "a power cut of any length leaves one alert for each device that it took, a
   })
 }
 
+test "a power cut of any length leaves one alert for each device that it took, at any depth" (
+  seed: Seed,
+) {
+  set_time_limit(5m)
+  check_power_cut(seed, (agent, real, _) => {
+    told = real.sent.size
+    real.unplug(1)
+    upload(agent, real.sent[told..])
+  })
+}
+
+test "a power cut leaves those alerts whichever ports are reported empty first" (seed: Seed) {
+  set_time_limit(5m)
+  check_power_cut(seed, (agent, real, rng) => {
+    told = real.sent.size
+    var below = real.plugged.keys().filter(device => real.is_below(device, 1))
+    rng.shuffle(edit below)
+    for device in below { real.unplug(device) }
+    real.unplug(1)
+
+    // The news arrives in any order, but all of it within the settle time.
+    arrivals = bench.jumbled(edit rng, real.sent[told..])
+    for part in arrivals.chunks(1 + arrivals.size / 10) {
+      upload(agent, part)
+      wait(1s)
+    }
+
+    wait(tick * 3)
+  })
+}
+
 // ## NOTES.md's rules, for someone who watches the tree after each upload
 
 data Watch {
@@ -170,7 +198,7 @@ data Watch {
   alerts: List<Alert> = [],
 }
 
-data Departure { at: Int, place: Place, is_with_hub: Bool }
+data Departure { at: Int, place: Place, is_with_hub: Bool = false }
 
 fn Watch.see(edit self, now: Int, sent: [Message], shown: Map<Text, Place>) {
   for message in sent {
@@ -185,12 +213,13 @@ fn Watch.see(edit self, now: Int, sent: [Message], shown: Map<Text, Place>) {
     }
   }
 
-  for device, place in @shown {
-    is_with_hub = place.hub != "0" and not shown.has(place.hub)
-    @gone[device] = Departure { at: now, place, is_with_hub }
+  for device, place in @shown { @gone[device] = Departure { at: now, place } }
+  @gone.retain((device, _) => not shown.has(device))
+  for _, edit left in @gone {
+    has_hub_left = @shown.has(left.place.hub) and not shown.has(left.place.hub)
+    if has_hub_left and now - left.at <= ticks_within_settle_time { left.is_with_hub = true }
   }
 
-  @gone.retain((device, _) => not shown.has(device))
   for edit alert in @alerts {
     if shown.has(alert.device) { alert.has_returned = true }
   }
@@ -232,12 +261,12 @@ data Host {
   watch: Watch = Watch {},
 }
 
-fn Host.play_tick(edit self, edit rng: random.Rng, admin: TestClient, now: Int) {
-  told = @real.sent.size
-  if rng.below(2) == 0 {
-    for _ in 0..rng.below(12) { @real.act(edit rng) }
-  }
+// What happens to a host's real hubs in one tick.
+type Events = fn(edit Bench, edit random.Rng)
 
+fn Host.play_tick(edit self, edit rng: random.Rng, admin: TestClient, now: Int, events: Events) {
+  told = @real.sent.size
+  events(edit @real, edit rng)
   @on_the_way.extend(bench.jumbled(edit rng, @real.sent[told..]))
   rng.shuffle(edit @on_the_way)
   for _ in 0..rng.below(3) {
@@ -260,8 +289,7 @@ fn Host.play_tick(edit self, edit rng: random.Rng, admin: TestClient, now: Int) 
   }
 }
 
-test "alerts open and close as the rules say, whenever the news arrives" (seed: Seed) {
-  set_time_limit(5m)
+fn check_rules(seed: Seed, events: Events) {
   lab.with_setting(settle_time, () => {
     admin = lab.log_in("admin")
     var rng = random.new(u64(seed)), hosts = List<Host>()
@@ -274,7 +302,7 @@ test "alerts open and close as the rules say, whenever the news arrives" (seed: 
       wait(began + tick * now - Clock.now())
       for edit host in hosts {
         host.watch.pass_time(now)
-        host.play_tick(edit rng, admin, now)
+        host.play_tick(edit rng, admin, now, events)
         expect alerts_of(admin, host.id) == host.watch.alerts
       }
 
@@ -290,4 +318,37 @@ test "alerts open and close as the rules say, whenever the news arrives" (seed: 
       expect kept.filter_map(row => row[0]) == host.watch.may_be_alerted()
     }
   })
+}
+
+test "alerts open and close as the rules say, whenever the news arrives" (seed: Seed) {
+  set_time_limit(5m)
+  check_rules(seed, (real, rng) => {
+    if rng.below(2) == 0 {
+      for _ in 0..rng.below(12) { real.act(edit rng) }
+    }
+  })
+}
+
+// Unplugs one of the deepest devices, or a hub with all that's on it.
+fn Bench.cut(edit self, edit rng: random.Rng) {
+  live = @plugged.keys().filter(device => @is_live(device))
+  deepest = live.max_by(device => live.count(hub => @is_below(device, hub))) else return
+  @unplug(if rng.below(3) > 0 { deepest } else { live[rng.below(live.size)] })
+}
+
+// Trees are taken apart from the bottom, and a hub is likelier to come back than its devices.
+fn Bench.come_and_go(edit self, edit rng: random.Rng) {
+  if @sent.is_empty() { return @plug_some(edit rng, 100) }
+  match rng.below(16) {
+    0 => @reset(rng.below(bench.hub_count))
+    1 => @plug_some(edit rng, 12)
+    2..=5 => @plug(1 + rng.below(bench.hub_count - 1), 0, 1 + rng.below(bench.port_count))
+    6..=12 => @cut(edit rng)
+    else => {}
+  }
+}
+
+test "alerts keep to the rules when hubs leave just after their devices" (seed: Seed) {
+  set_time_limit(5m)
+  check_rules(seed, (real, rng) => real.come_and_go(edit rng))
 }
