@@ -3,7 +3,6 @@
 ## Open questions about the spec
 
 - **When has a storm settled?** After `SETTLE_TIME`, a minute by default, in which none of the host's hubs has reset. So a hub that never stops resetting holds back all of its host's alerts. Should there be a longest wait?
-- **Which missing devices did a storm take?** Messages have no times, so it goes by when the news arrives (below). A device gets no alert if its port is reported empty after the storm has settled, or ahead of its hub's in a long power cut. The alternative is an alert for every device that stays away, including those unplugged on purpose.
 
 ## Rules that must always hold
 
@@ -17,6 +16,7 @@
 8. An upload changes nothing when it's sent again, whatever resets and notifications came between, as long as its host remembers the devices that it names (below).
 9. A device that belongs in the tree is there, in any order of arrival, if its agent keeps to README.md's numbering.
 10. At least one admin always remains.
+11. A device that doesn't return with its hub from a power cut gets an alert, whichever was reported gone first, within `SETTLE_TIME`.
 
 ## Other rules
 
@@ -37,7 +37,7 @@
 - A hub is never forgotten, since its old news would no longer be stale. So a host that sees thousands of different hubs fills up for good.
 - The history has each upload's net change, timed by its arrival. So a device that comes and goes in one upload isn't in it. Nothing in it is ever deleted.
 - A storm begins when a reset arrives, and each further reset on that host prolongs it.
-- When a storm settles, a device that's out of the tree gets an alert if it left during the storm, or up to `SETTLE_TIME` before. So does one that left earlier along with its hub, if that hub is back or gets an alert too. Any other counts as unplugged on purpose.
+- When a storm settles, a device that's out of the tree gets an alert if it left during the storm, or up to `SETTLE_TIME` before. So does one that left earlier along with its hub, if that hub is back or gets an alert too. Any other counts as unplugged on purpose. So a port that's reported empty after a storm has settled raises no alert, unless its hub leaves or another storm begins within `SETTLE_TIME`.
 - An alert is listed for technicians, and logged. It isn't sent anywhere.
 - Retiring a host ends its storm with no alerts, and frees its name. Alerts that it already has stay open until they're acknowledged.
 - Technicians whom an admin adds aren't admins. To add another admin, start the server with a new `ADMIN_NAME`.

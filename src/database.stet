@@ -127,5 +127,13 @@ pub Migrations is db.Schema {
           primary key (host_id, device))
         """,
     ).ignorable(),
+    // A host with no storms keeps all of its absences, and an upload only needs the latest.
+    db.step(
+      "index_absence_by_time",
+      """
+        create index concurrently if not exists absence_by_time
+        on absence (host_id, left_with_hub, left_at)
+        """,
+    ),
   ]
 }

@@ -18,6 +18,7 @@ data Absence is Row { departure: Departure, left_at: Moment }
 
 // Call this in the transaction that made the changes.
 pub fn follow(edit tx: Tx, host: HostAccess, made: [Change]) {
+  settle_time = settings.Given<Timing>.get().settle_time
   attached: List<Text> =
     made.filter(change => change.kind is :attached).map(change => change.device)
   if not attached.is_empty() {
@@ -28,9 +29,19 @@ pub fn follow(edit tx: Tx, host: HostAccess, made: [Change]) {
       """)
   }
 
-  _ = tx.insert_all(access.absences(host), departures(made, Set.of(attached)))
+  gone = departures(made, Set.of(attached))
+  if not gone.is_empty() {
+    // The news that a device has gone can overtake the news that its hub has.
+    names = gone.map(departure => departure.device)
+    tx.execute("""
+      update {access.absences(host)} set left_with_hub = true
+      where not left_with_hub and left_at >= now() - {settle_time}
+        and hub in (select unnest({names}::text[]))
+      """)
+    _ = tx.insert_all(access.absences(host), gone)
+  }
+
   if made.any(change => change.kind is :reset) {
-    settle_time = settings.Given<Timing>.get().settle_time
     tx.execute("""
       insert into {access.storms(host)} (began_at, settles_at) values (now(), now() + {settle_time})
       on conflict (host_id) do update set settles_at = excluded.settles_at
