@@ -4,7 +4,7 @@ import sim
 import server/scenarios { TestClient, anonymous, kill, start, wait }
 import server/test_db
 import ./lab { on, with_server }
-import ./messages { Declaration, Notification }
+import ./messages { Declaration, Generation, Name, Notification, Port, Sequence }
 
 with scenarios
 with Keys, KeyChecks = lab.database_keys()
@@ -157,6 +157,117 @@ test "a power cut that's reported from the bottom up may take a minute at each l
     ])
     wait(62s)
     expect lab.alerted(admin, "?show=all") == "probe c"
+  })
+}
+
+// For 20 minutes the hub "b" resets every 20 seconds, and its phone is back 10 seconds after each.
+data LongStorm { agent: TestClient, began: Moment, steps: Size = 0, sequence: Sequence = 6 }
+
+fn LongStorm.new(agent: TestClient) -> LongStorm { LongStorm { agent, began: Clock.now() } }
+
+fn LongStorm.report(edit self, hub: Name, port: Port, device: Name, generation: Generation) {
+  @sequence += 1
+  expect lab.notify(@agent, [on(hub, port, device, @sequence, generation)]).status() == 200
+}
+
+fn LongStorm.go_on_until(edit self, time: Duration) {
+  while 10s * @steps <= min(time, 20m + 10s) {
+    wait(max(@began + 10s * @steps - Clock.now(), 0s))
+    generation = 1 + @steps / 2
+    if @steps % 2 == 0 {
+      expect lab.reset(@agent, "b", generation).status() == 200
+    } else {
+      @report("b", 1, "phone", generation)
+    }
+
+    @steps += 1
+  }
+
+  wait(max(@began + time - Clock.now(), 0s))
+}
+
+test "a hub that keeps resetting holds back another's alert for five minutes, even over a restart" {
+  set_time_limit(120s)
+  with_server(() => {
+    admin = lab.log_in("admin")
+    var storm = LongStorm(add_calm_host(admin))
+    since = scenarios.checkpoint()
+    _ = lab.reset(storm.agent, "a", 1)
+    storm.report("a", 2, "cam", 1)
+    storm.go_on_until(3m + 5s)
+    if each(false, true) {
+      kill()
+      start([])
+    }
+
+    storm.go_on_until(4m + 59s)
+    expect lab.alerted(admin, "?show=all") == ""
+    storm.go_on_until(7m)
+    expect lab.alerted(admin) == "disk" and since.was_logged("devices are missing: 1")
+    storm.go_on_until(25m)
+    expect lab.alerted(admin, "?show=all") == "disk"
+
+    storm.report("a", 1, "disk", 1)
+    expect lab.alerted(admin) == ""
+  })
+}
+
+test "in a long storm, each device's wait begins when it leaves" {
+  set_time_limit(120s)
+  with_server(() => {
+    admin = lab.log_in("admin")
+    var storm = LongStorm(add_calm_host(admin))
+    _ = lab.reset(storm.agent, "a", 1)
+    storm.report("a", 2, "cam", 1)
+    storm.go_on_until(4m)
+    storm.report("a", 1, "disk", 1)
+    storm.go_on_until(10m)
+    _ = lab.reset(storm.agent, "a", 2)
+    storm.report("a", 1, "disk", 2)
+    storm.go_on_until(14m + 59s)
+    expect lab.alerted(admin, "?show=all") == ""
+    storm.go_on_until(17m)
+    expect lab.alerted(admin, "?show=all") == "cam"
+  })
+}
+
+test "in a long storm, a device that returns for a moment starts its wait again" {
+  set_time_limit(120s)
+  with_server(() => {
+    admin = lab.log_in("admin")
+    var storm = LongStorm(add_calm_host(admin))
+    _ = lab.reset(storm.agent, "a", 1)
+    storm.report("a", 2, "cam", 1)
+    storm.go_on_until(4m + 45s)
+    storm.report("a", 1, "disk", 1)
+    _ = lab.reset(storm.agent, "a", 2)
+    storm.report("a", 2, "cam", 2)
+    storm.go_on_until(9m + 44s)
+    expect lab.alerted(admin, "?show=all") == ""
+    storm.go_on_until(11m + 45s)
+    expect lab.alerted(admin, "?show=all") == "disk"
+  })
+}
+
+test "in a long storm, the wait for what a power cut took begins when its hub is back" {
+  set_time_limit(120s)
+  with_server(() => {
+    admin = lab.log_in("admin")
+    agent = add_calm_host(admin)
+    _ = lab.notify(agent, [on("root", 1, none, 6)])
+    wait(5m)
+    var storm = LongStorm(agent)
+    storm.go_on_until(10m)
+    _ = lab.reset(agent, "a", 1)
+    storm.report("root", 1, "a", 0)
+    storm.go_on_until(13m)
+    storm.report("a", 2, "cam", 1)
+    storm.go_on_until(14m + 59s)
+    expect lab.alerted(admin, "?show=all") == ""
+    storm.go_on_until(17m)
+    expect lab.alerted(admin) == "disk"
+    storm.go_on_until(25m)
+    expect lab.alerted(admin, "?show=all") == "disk"
   })
 }
 
