@@ -6,7 +6,7 @@ import server/scenarios { TestClient, kill, start, wait }
 import server/test_db
 import ./bench { Bench, Message }
 import ./lab
-import ./messages { Notification, Reset }
+import ./messages { Generation, Notification, Reset }
 
 with scenarios
 with Keys, KeyChecks = lab.database_keys()
@@ -15,6 +15,10 @@ with Keys, KeyChecks = lab.database_keys()
 const tick = 4s
 const settle_time = "SETTLE_TIME=10s"
 const ticks_within_settle_time = 2
+
+// While a storm goes on, an alert comes after five to seven times the settle time.
+const shortest_wait = 50s
+const longest_wait = 70s
 
 // A run takes a few seconds. Widen this for a longer search.
 type Seed = Int where 0 <= it < 24
@@ -187,6 +191,47 @@ test "a power cut leaves those alerts whichever ports are reported empty first" 
   })
 }
 
+// A hub that has nothing to do with the others.
+fn faulty_reset(generation: Generation) -> Message { :reset(Reset { hub: "faulty", generation }) }
+
+test "a storm that never ends leaves one alert for each device that it took, and no others" (
+  seed: Seed,
+) {
+  set_time_limit(5m)
+  lab.with_setting(settle_time, () => {
+    admin = lab.log_in("admin")
+    agent = add_host(admin, "bench-1")
+    var rng = random.new(u64(seed)), real = Bench { agent: :reports_every_reset }
+    real.plug_some(edit rng, 100)
+    before = copy real
+    upload(agent, real.sent)
+    real.reset(0)
+    real.plug_some(edit rng, rng.below(40))
+    lost = before.plugged.keys().filter(device => not real.is_live(device))
+
+    // All of the news arrives in time, and the faulty hub never stops.
+    arrivals = bench.jumbled(edit rng, real.sent[before.sent.size..])
+    var generation = 0
+    for part in arrivals.chunks(1 + arrivals.size / 5) {
+      generation += 1
+      upload(agent, part + [faulty_reset(generation)])
+      wait(1s * rng.below(10))
+    }
+
+    for _ in 0..2 {
+      until = Clock.now() + longest_wait
+      while Clock.now() < until {
+        generation += 1
+        upload(agent, [faulty_reset(generation)])
+        wait(min(1s + 1s * rng.below(9), until - Clock.now()))
+      }
+
+      expect alerts_of(admin, 1).map(alert => alert.device).sorted()
+        == lost.map(device => "{device}").sorted()
+    }
+  })
+}
+
 // ## NOTES.md's rules, for someone who watches the tree after each upload
 
 data Watch {
@@ -198,7 +243,7 @@ data Watch {
   alerts: List<Alert> = [],
 }
 
-data Departure { at: Int, place: Place, is_with_hub: Bool = false }
+data Departure { at: Int, place: Place, is_with_hub: Bool = false, due_since: Int? = none }
 
 fn Watch.see(edit self, now: Int, sent: [Message], shown: Map<Text, Place>) {
   for message in sent {
@@ -240,6 +285,25 @@ fn Watch.pass_time(edit self, now: Int) {
   @settled_at = now
 }
 
+// An alert may come at any time within its limits, so this takes each one as the server lists it.
+fn Watch.check_alerts(edit self, now: Int, listed: [Alert]) {
+  for device in @gone.keys() {
+    is_due = not @resets_at.is_empty() and @is_due(device)
+    @gone[device].due_since = if is_due { some(@gone[device].due_since else now) } else { none }
+  }
+
+  for alert in listed[min(@alerts.size, listed.size)..] {
+    left = @gone.swap_remove(alert.device) else break
+    expect tick * (now - (left.due_since else now)) >= shortest_wait
+    @alerts.push(Alert { device: alert.device, place: left.place })
+  }
+
+  expect listed == @alerts
+  for _, left in @gone {
+    expect tick * (now - (left.due_since else now)) <= longest_wait
+  }
+}
+
 // Only a hub's return can make a later storm count a device that an earlier one has passed over.
 fn Watch.may_be_alerted(self) -> List<Text> {
   @gone.filter((_, left) => left.is_with_hub or left.at >= @settled_at).keys().sorted()
@@ -259,6 +323,14 @@ data Host {
   on_the_way: List<Message> = [],
   delivered: List<Message> = [],
   watch: Watch = Watch {},
+  faulty_ticks: List<Int> = [],
+}
+
+fn Host.deliver(edit self, admin: TestClient, now: Int, sent: [Message]) {
+  upload(@agent, sent)
+  @watch.see(now, sent, tree_of(admin, @id))
+  @watch.check_alerts(now, alerts_of(admin, @id))
+  @delivered.extend(sent)
 }
 
 // What happens to a host's real hubs in one tick.
@@ -272,10 +344,10 @@ fn Host.play_tick(edit self, edit rng: random.Rng, admin: TestClient, now: Int, 
   for _ in 0..rng.below(3) {
     sent = @on_the_way.split_off(rng.below(1 + @on_the_way.size / 2))
     if sent.is_empty() { break }
-    upload(@agent, sent)
-    @watch.see(now, sent, tree_of(admin, @id))
-    @delivered.append(sent)
+    @deliver(admin, now, sent)
   }
+
+  if @faulty_ticks.has(now) { @deliver(admin, now, [faulty_reset(now)]) }
 
   if rng.below(3) == 0 {
     upload(@agent, @delivered.last_items(50).filter(_ => rng.below(2) == 0))
@@ -289,12 +361,20 @@ fn Host.play_tick(edit self, edit rng: random.Rng, admin: TestClient, now: Int, 
   }
 }
 
-fn check_rules(seed: Seed, events: Events) {
+// Returns the ticks at which a faulty hub resets. It may stop before the test does.
+fn draw_faulty_ticks(edit rng: random.Rng) -> List<Int> {
+  var ticks: List<Int> = [1 + rng.below(12)]
+  for i in 0..(10 + rng.below(20)) { ticks.push(ticks[i] + 1 + rng.below(2)) }
+  ticks
+}
+
+fn check_rules(seed: Seed, has_faulty_hub: Bool, events: Events) {
   lab.with_setting(settle_time, () => {
     admin = lab.log_in("admin")
     var rng = random.new(u64(seed)), hosts = List<Host>()
     for id in 1..=2 {
-      hosts.push(Host { id, agent: add_host(admin, "bench-{id}") })
+      faulty_ticks: List<Int> = if has_faulty_hub { draw_faulty_ticks(edit rng) } else { [] }
+      hosts.push(Host { id, agent: add_host(admin, "bench-{id}"), faulty_ticks })
     }
 
     began = Clock.now()
@@ -303,7 +383,7 @@ fn check_rules(seed: Seed, events: Events) {
       for edit host in hosts {
         host.watch.pass_time(now)
         host.play_tick(edit rng, admin, now, events)
-        expect alerts_of(admin, host.id) == host.watch.alerts
+        host.watch.check_alerts(now, alerts_of(admin, host.id))
       }
 
       if rng.below(20) == 0 {
@@ -322,7 +402,7 @@ fn check_rules(seed: Seed, events: Events) {
 
 test "alerts open and close as the rules say, whenever the news arrives" (seed: Seed) {
   set_time_limit(5m)
-  check_rules(seed, (real, rng) => {
+  check_rules(seed, has_faulty_hub: false, (real, rng) => {
     if rng.below(2) == 0 {
       for _ in 0..rng.below(12) { real.act(edit rng) }
     }
@@ -350,5 +430,10 @@ fn Bench.come_and_go(edit self, edit rng: random.Rng) {
 
 test "alerts keep to the rules when hubs leave just after their devices" (seed: Seed) {
   set_time_limit(5m)
-  check_rules(seed, (real, rng) => real.come_and_go(edit rng))
+  check_rules(seed, has_faulty_hub: false, (real, rng) => real.come_and_go(edit rng))
+}
+
+test "alerts keep to the rules while a faulty hub keeps resetting" (seed: Seed) {
+  set_time_limit(5m)
+  check_rules(seed, has_faulty_hub: true, (real, rng) => real.come_and_go(edit rng))
 }
