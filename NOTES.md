@@ -2,7 +2,7 @@
 
 ## Open questions about the spec
 
-- **When has a storm settled?** After `SETTLE_TIME`, a minute by default, in which none of the host's hubs has reset. So a hub that never stops resetting holds back all of its host's alerts. Should there be a longest wait?
+- **Has a device returned if one upload both brings it back and takes it away again?** Not here, since the tree never showed it. Its wait for an alert goes on, just as its open alert would stay open.
 
 ## Rules that must always hold
 
@@ -10,7 +10,7 @@
 2. A reset raises the hub's generation, and detaches everything below it.
 3. A host's tree is a forest: a device is on at most one port, a port holds at most one device, nothing is below itself, and no port's number is over its hub's declared count.
 4. The order of arrival doesn't matter among notifications in their hubs' current generations. On one port the higher sequence number wins, and different ports reach the same tree.
-5. A device that a storm took and that stays missing gets one alert. One that came back in time gets none.
+5. A device that a storm took and that stays missing gets exactly one alert, even if the storm never ends. One that came back in time gets none.
 6. An agent changes only its own host's tree, and a retired host's key does nothing.
 7. Only a technician who is signed in sees trees, history or alerts.
 8. An upload changes nothing when it's sent again, whatever resets and notifications came between, as long as its host remembers the devices that it names (below).
@@ -36,7 +36,7 @@
 - A host may have 20,000 hubs, reported ports and remembered devices in all, not counting the devices that their own hub's reset took. An upload that would pass that gets 409 `host_full`. A hub's reset frees its ports and the devices last seen on them.
 - A hub is never forgotten, since its old news would no longer be stale. So a host that sees thousands of different hubs fills up for good.
 - The history has each upload's net change, timed by its arrival. So a device that comes and goes in one upload isn't in it. Nothing in it is ever deleted.
-- A storm begins when a reset arrives, and each further reset on that host prolongs it.
+- A storm begins when a reset arrives, and settles once `SETTLE_TIME` has passed with no further reset on that host.
 - When a storm settles, a device that's out of the tree gets an alert if it left during the storm, or up to `SETTLE_TIME` before. So does one that left earlier along with its hub, if that hub is back or gets an alert too. Any other counts as unplugged on purpose. So a port that's reported empty after a storm has settled raises no alert, unless its hub leaves or another storm begins within `SETTLE_TIME`.
 - An alert is listed for technicians, and logged. It isn't sent anywhere.
 - Retiring a host ends its storm with no alerts, and frees its name. Alerts that it already has stay open until they're acknowledged.

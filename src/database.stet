@@ -135,5 +135,9 @@ pub Migrations is db.Schema {
         on absence (host_id, left_with_hub, left_at)
         """,
     ),
+    // This is when a storm began to count an absence. A build that doesn't know it only goes back
+    // to waiting until the storm settles.
+    db.step("add_absence_due_since", "alter table absence add column due_since timestamptz")
+      .ignorable(),
   ]
 }

@@ -12,10 +12,12 @@ import ./messages { Generation, Name, Notification, Port, Reset, Sequence }
 // The test database accepts any client, so its password is empty.
 pub fn database_keys() -> FakeKeys { FakeKeys.with_keys([("DATABASE_URL", "".bytes)]) }
 
+pub const first_admin: [Str] = ["ADMIN_NAME=admin", "ADMIN_PASSWORD=admin's password"]
+
 pub fn with_server(scene: fn()) { with_setting("", scene) }
 
 pub fn with_setting(setting: Str, scene: fn()) {
-  var environment: List<Str> = ["ADMIN_NAME=admin", "ADMIN_PASSWORD=admin's password"]
+  var environment: List<Str> = copy first_admin
   if not setting.is_empty() { environment.push(setting) }
   test_db.run(main.main, database.Migrations.steps, settings: environment, scene)
 }

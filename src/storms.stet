@@ -12,12 +12,17 @@ import ./tree
 // A storm has settled once none of its host's hubs has reset for `settle_time`.
 pub data Timing { settle_time: Duration }
 
+// While a storm goes on, a device waits this many settle times for its alert.
+const settle_times_to_wait = 5
+
 // A device that has left the tree, hasn't come back, and has had no alert for that.
 data Departure is Row { device: Text, hub: Text?, port: Port?, left_with_hub: Bool }
-data Absence is Row { departure: Departure, left_at: Moment }
+data Absence is Row { departure: Departure, left_at: Moment, storm_began_at: Moment }
 
-// Call this in the transaction that made the changes.
-pub fn follow(edit tx: Tx, host: HostAccess, made: [Change]) {
+// Call this in the transaction that made the changes, with the tree that they led to.
+pub fn follow(edit tx: Tx, host: HostAccess, made: [Change], current: tree.Tree) {
+  if made.is_empty() { return }
+
   settle_time = settings.Given<Timing>.get().settle_time
   attached: List<Text> =
     made.filter(change => change.kind is :attached).map(change => change.device)
@@ -41,11 +46,21 @@ pub fn follow(edit tx: Tx, host: HostAccess, made: [Change]) {
     _ = tx.insert_all(access.absences(host), gone)
   }
 
-  if made.any(change => change.kind is :reset) {
+  has_reset = made.any(change => change.kind is :reset)
+  if has_reset {
     tx.execute("""
       insert into {access.storms(host)} (began_at, settles_at) values (now(), now() + {settle_time})
       on conflict (host_id) do update set settles_at = excluded.settles_at
       """)
+  }
+
+  mark_due(edit tx, host, current)
+
+  // A storm only goes on if a reset arrives in each settle time, so no wait needs a timer.
+  if not has_reset { return }
+  count = raise_alerts(edit tx, host, "due_since <= now() - {settle_time * settle_times_to_wait}")
+  if count > 0 {
+    tx.log_after_commit("a storm on host {host.id} is going on, and devices are missing: {count}")
   }
 }
 
@@ -66,32 +81,50 @@ pub fn call_off(edit tx: Tx, host: HostAccess) { tx.execute("delete from {access
 pub fn run() { access.storm_times().when_due_as_owner(settle) }
 
 fn settle(host: HostAccess, edit tx: Tx, _host_id: Str) {
+  mark_due(edit tx, host, tree.of(storage.load(edit tx, host)))
+  count = raise_alerts(edit tx, host, "due_since is not null")
+  if count > 0 {
+    tx.log_after_commit("a storm on host {host.id} has settled, and devices are missing: {count}")
+  }
+
   began_at =
     row.required(tx.execute_one<Moment>("delete from {access.storms(host)} returning began_at"))
 
-  // The news that a device has gone can overtake the news of the reset that caused it.
-  since = began_at - settings.Given<Timing>.get().settle_time
-
   // These were unplugged on purpose, so no later storm would count them either.
+  since = began_at - settings.Given<Timing>.get().settle_time
   tx.execute("delete from {access.absences(host)} where left_at < {since} and not left_with_hub")
+}
 
-  current = tree.of(storage.load(edit tx, host))
-  absences = tx.all<Absence>("select * from {access.absences(host)} order by device")
-  lost = taken_by_storm(absences, since, current)
-  if lost.is_empty() { return }
+// Starts the wait of each device that would get an alert if a storm settled now. That stays true
+// until the device returns, since a hub that leaves again is then one that the storm took.
+fn mark_due(edit tx: Tx, host: HostAccess, current: tree.Tree) {
+  settle_time = settings.Given<Timing>.get().settle_time
+  absences = tx.all<Absence>("""
+    select absence.*, began_at as storm_began_at from {access.storms(host)}, {access.absences(host)}
+    where due_since is null and (left_with_hub or left_at >= began_at - {settle_time})
+    """)
+  began_at = absences.first()?.storm_began_at else return
 
-  names = lost.map(absence => absence.departure.device)
-  tx.execute("delete from {access.absences(host)} where device = any({names})")
-  _ = tx.insert_all(
-    access.alerts(host),
-    lost.map(absence => NewAlert {
-      device: absence.departure.device,
-      hub: absence.departure.hub,
-      port: absence.departure.port,
-      missing_since: absence.left_at,
-    }),
-  )
-  tx.log_after_commit("a storm on host {host.id} has settled, and devices are missing: {lost.size}")
+  // The news that a device has gone can overtake the news of the reset that caused it.
+  since = began_at - settle_time
+  names = taken_by_storm(absences, since, current).map(absence => absence.departure.device)
+  if names.is_empty() { return }
+
+  tx.execute("""
+    update {access.absences(host)}
+    set due_since = case when left_at >= {since} then greatest(left_at, {began_at}) else now() end
+    where device = any({names})
+    """)
+}
+
+// Turns the absences that are `ready` into alerts, and returns how many there were.
+fn raise_alerts(edit tx: Tx, host: HostAccess, ready: sql.Fragment<Absence>) -> Size {
+  lost = tx.execute_all<NewAlert>("""
+    delete from {access.absences(host)} where {ready}
+    returning device, hub, port, left_at as missing_since
+    """)
+  _ = tx.insert_all(access.alerts(host), lost.sorted_by(alert => alert.device[..]))
+  lost.size
 }
 
 data NewAlert is Row { device: Text, hub: Text?, port: Port?, missing_since: Moment }

@@ -1,9 +1,12 @@
 import json
 import keys { KeyChecks }
 import sim
+import server/db { Schema }
 import server/scenarios { TestClient, anonymous, kill, start, wait }
 import server/test_db
+import ./database
 import ./lab { on, with_server }
+import ./main
 import ./messages { Declaration, Generation, Name, Notification, Port, Sequence }
 
 with scenarios
@@ -268,6 +271,25 @@ test "in a long storm, the wait for what a power cut took begins when its hub is
     expect lab.alerted(admin) == "disk"
     storm.go_on_until(25m)
     expect lab.alerted(admin, "?show=all") == "disk"
+  })
+}
+
+test "a wait that began under a build without waits isn't started again" {
+  // These times are an hour before the scene begins.
+  inserts: List<Sql> = [
+    "insert into host (name) values ('bench-1')",
+    "insert into storm values (1, now(), now() + interval '61 minutes')",
+    "insert into absence values (1, 'disk', 'a', 1, false, now())",
+    "insert into absence values (1, 'cam', 'a', 2, false, now() + interval '59 minutes')",
+  ]
+
+  old_steps = database.Migrations.steps[..14]
+  test_db.run(main.main, old_steps, settings: lab.first_admin, inserts: inserts, () => {
+    admin = lab.log_in("admin")
+    _ = lab.reset(lab.new_agent(admin, 1), "b", 1)
+    expect lab.alerted(admin) == "disk"
+    wait(62s)
+    expect lab.alerted(admin) == "cam disk"
   })
 }
 

@@ -10,6 +10,7 @@ import ./intake { Receipt, Upload }
 import ./storage
 import ./storms
 import ./topology { Topology }
+import ./tree
 
 // The largest upload to a full host takes about a second, and more on a slow machine.
 pub const cpu_limit = 10s
@@ -31,19 +32,19 @@ fn upload(agent: Agent, edit tx: Tx, sent: Upload) -> Receipt {
 
   claim if succeeds {
     any changes.between(_, _) returned made {
-      history.record(_, _, made) returned _ and storms.follow(_, _, made) returned _
+      history.record(_, _, made) returned _ and storms.follow(_, _, made, _) returned _
     }
   }
 
   host = access.host_of_agent(edit tx, agent)
-  (receipt, made) = storage.update(edit tx, host, known => {
+  (receipt, made, current) = storage.update(edit tx, host, known => {
     limit_resets(known, sent)
     before = copy known
-    (intake.apply(edit known, sent), changes.between(before, known))
+    (intake.apply(edit known, sent), changes.between(before, known), tree.of(known))
   })
 
   history.record(edit tx, host, made)
-  storms.follow(edit tx, host, made)
+  storms.follow(edit tx, host, made, current)
   receipt
 }
 
