@@ -15,5 +15,8 @@ limits src/main.stet
   only src/uploads may use src/storage.update
   only src/hosts may use api_keys_sql.device_key_rights, api_keys_sql.revoke_device_keys
 
+  // This lets an admin remove another, which has to take their password.
+  only src/technicians may use members.allowed_by_app
+
   // An Agent has a Technician's type, so the agents' route mustn't be able to pass one as the other.
   only src/access, src/alerts, src/history, src/hosts, src/trees may use src/access.host_for_technician, src/access.all_hosts, src/access.all_alerts

@@ -1,4 +1,5 @@
 // Technicians' accounts and sessions. Nobody joins by themselves: an admin adds them.
+import error
 import json { Json }
 import server/account
 import server/db { Tx }
@@ -18,6 +19,7 @@ pub fn add_routes(edit router: http.Router<Text>) {
     group.write("POST /login", log_in)
     group.write("POST /password", change_password)
     group.change_after("POST /technicians", hash_password, add_technician)
+    group.change_after("POST /technicians/:id/remove", confirm_removal, remove_other_account)
   })
 }
 
@@ -62,4 +64,25 @@ fn add_technician(_: Admin, edit tx: Tx, new: Applicant) -> Response {
 
 fn remove_technician(admin: Admin, edit tx: Tx, id: Str) {
   members.remove_account(edit tx, id, members.as_staff(admin.staff), accounts)
+}
+
+data Removal is Json { password: account.Password }
+
+// This route can remove an admin, so a stolen session mustn't be enough.
+fn confirm_removal(
+  admin: Admin,
+  take _key: http.CallKey,
+  request: Request,
+  id: Str,
+  sent: Removal,
+) -> Text {
+  members.confirm_caller(request, admin.technician, sent.password, accounts)
+  id
+}
+
+// The caller is always left. A change fails if its caller's session has ended, so of two admins who
+// remove each other at once, only one succeeds.
+fn remove_other_account(admin: Admin, edit tx: Tx, id: Text) {
+  if id == admin.technician.id { fail error.forbidden() }
+  members.remove_account(edit tx, id, members.allowed_by_app(), accounts)
 }

@@ -1,5 +1,7 @@
+import json
 import keys { KeyChecks }
-import server/scenarios { anonymous, as_user }
+import tasks
+import server/scenarios { Reply, TestClient, anonymous, as_user, start, wait }
 import ./lab { with_server }
 
 with scenarios
@@ -33,5 +35,91 @@ test "a new password or a logout ends a session" {
     expect ann.get("/hosts").status() == 401 and renewed.get("/hosts").status() == 200
     expect renewed.post("/logout", "").status() == 204
     expect renewed.get("/hosts").status() == 401
+  })
+}
+
+// Restarts the server, to add an admin.
+fn start_with_admin(name: Str) {
+  start(["ADMIN_NAME={name}", "ADMIN_PASSWORD={name}'s password"])
+}
+
+fn add_admin(name: Str) -> TestClient {
+  start_with_admin(name)
+  lab.log_in(name)
+}
+
+fn names(admin: TestClient) -> Text { lab.column(admin.get("/technicians"), "items", "name") }
+
+// Accounts are numbered from 0, in the order that they were added.
+fn id_of(admin: TestClient, number: Int) -> Text {
+  admin.get("/technicians").text_at("items.{number}.id")
+}
+
+fn remove(client: TestClient, id: Str, password: Str = "admin's password") -> Reply {
+  client.post("/technicians/{id}/remove", json.object().put("password", password).finish())
+}
+
+test "a removed admin is shut out for good, and their keys and acknowledgments stay" {
+  with_server(() => {
+    admin = lab.log_in("admin")
+    sessions = [add_admin("bob"), lab.log_in("bob")]
+    (bob, bob_id) = (sessions[0], id_of(admin, 1))
+    _ = lab.reset(lab.add_bench(admin), "a", 1)
+    key = lab.ask_for_key(bob, 1, "bob's password").text_at("key")
+    wait(62s)
+    expect bob.post("/alerts/1/acknowledge", "").status() == 200
+
+    expect remove(admin, bob_id).status() == 204
+    for session in sessions { expect session.get("/hosts").status() == 401 }
+    expect anonymous().post("/login", lab.credentials("bob")).status() == 401
+    expect remove(admin, bob_id).status() == 404
+
+    agent = as_user("agent").with_header("authorization", "Bearer {key}")
+    expect lab.reset(agent, "a", 2).status() == 200
+    expect lab.alerted(admin) == ""
+    expect admin.get("/alerts?show=all").text_at("items.0.acknowledged_by") == bob_id
+
+    name = each("bob", "Bob")
+    start_with_admin(name)
+    expect anonymous().post("/login", lab.credentials(name)).status() == 401
+    expect names(admin) == "admin"
+  })
+}
+
+test "removing an account takes another admin and their own password" {
+  with_server(() => {
+    admin = lab.log_in("admin")
+    bob = add_admin("bob")
+    (cy, agent) = (lab.add_technician(admin, "cy"), lab.add_bench(admin))
+    (bob_id, cy_id) = (id_of(admin, 1), id_of(admin, 2))
+
+    (refused, for_key) = (remove(admin, bob_id, "a guess"), lab.ask_for_key(admin, 1, "a guess"))
+    expect refused.status() == 403 and refused.text_at("code") == for_key.text_at("code")
+    expect remove(admin, bob_id, "bob's password").status() == 403
+    expect admin.post("/technicians/{bob_id}/remove", "\{}").status() == 400
+    expect remove(admin, id_of(admin, 0)).status() == 403
+    expect remove(cy, bob_id, "cy's password").status() == 403
+    for client in [agent, anonymous()] { expect remove(client, bob_id).status() == 401 }
+    expect admin.delete("/technicians/{bob_id}").status() == 403
+    expect remove(admin, "nobody").status() == 404
+    expect names(bob) == "admin bob cy"
+
+    expect remove(admin, cy_id).status() == 204
+    expect cy.get("/hosts").status() == 401 and names(bob) == "admin bob"
+  })
+}
+
+test "of two admins who remove each other at once, one remains" {
+  set_time_limit(120s)
+  with_server(() => {
+    admins = [lab.log_in("admin"), add_admin("bob")]
+    (ids, all_names) = ([id_of(admins[0], 0), id_of(admins[0], 1)], ["admin", "bob"])
+    statuses = simulate(only: [], () => tasks.map_index(2, i => {
+      remove(admins[i], ids[1 - i], "{all_names[i]}'s password").status()
+    }))
+
+    expect statuses.sorted() == [204, 401]
+    winner = if statuses[0] == 204 { 0 } else { 1 }
+    expect names(admins[winner]) == all_names[winner]
   })
 }
