@@ -7,11 +7,12 @@ import contextlib
 import pathlib
 import sys
 import threading
+import time
 from concurrent.futures import ThreadPoolExecutor
 
 sys.dont_write_bytecode = True
 sys.path.insert(0, str(pathlib.Path(__file__).resolve().parent.parent / "test"))
-from load import PORTS, add_host, call, ok, on, run_all, send_in_parts, timed, tree, two_servers
+from load import PORTS, add_host, call, ok, on, open_alerts, run_all, send_in_parts, timed, tree, two_servers
 
 
 @contextlib.contextmanager
@@ -52,8 +53,34 @@ def flickering_host(admin, hub_count, port_count, is_large):
     assert len(tree(admin, host_id)) == 1 + len(links) - (port_count - 1)
 
 
+def endless_storm(admin):
+    """A power cut takes the widest host's devices and then their hubs, and another hub keeps resetting."""
+    host_id, key = add_host(admin, "endless")
+    hubs = [f"{i:0128}" for i in range(39)]
+    links = [(hub, 1, below) for hub, below in zip(["root"] + hubs, hubs)]
+    links += [(hub, port, f"{i}.{port}".zfill(128)) for i, hub in enumerate(hubs) for port in range(2, 256)]
+    ok("POST", "/uploads", key, {"hubs": [{"hub": hub, "ports": 255, "is_root": hub == "root"} for hub in ["root"] + hubs]})
+    news = [on(*link, i) for i, link in enumerate(links)]
+    news += [on(hub, port, None, 20_000 + i) for i, (hub, port, _) in enumerate(links[-1_999:] + links[:1])]
+    for start in range(0, len(news), 1_000):
+        ok("POST", "/uploads", key, {"notifications": news[start : start + 1_000]})
+
+    time.sleep(6)
+    began = time.monotonic()
+    ok("POST", "/uploads", key, {"notifications": [on("root", 1, hubs[0], 30_000, 1)]})
+    generation = 0
+    while not ok("GET", f"/alerts?host_id={host_id}&limit=1", admin)["items"]:
+        assert time.monotonic() - began < 35, "the alerts are late"
+        generation += 1
+        ok("POST", "/uploads", key, {"resets": [{"hub": "faulty", "generation": generation}]})
+        time.sleep(1)
+    assert time.monotonic() - began >= 25, "the alerts are early"
+    assert len(open_alerts(admin, f"host_id={host_id}")) == len(links) - 1
+
+
 with two_servers() as admin, staying_healthy():
     run_all(admin)
     timed("the widest host", lambda: flickering_host(admin, 39, 255, is_large=True))
     timed("1,000 hubs of 9 ports", lambda: flickering_host(admin, 1_000, 9, is_large=True))
     timed("the largest host with no limit on resets", lambda: flickering_host(admin, 667, 1, is_large=False))
+    timed("a storm that never settles", lambda: endless_storm(admin))
