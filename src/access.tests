@@ -10,6 +10,8 @@ with Keys, KeyChecks = lab.database_keys()
 fn set_up(name: Str) -> Customer {
   admin = lab.log_in("admin")
   (technician, agent) = (lab.add_technician(admin, name), lab.add_bench(admin, name))
+  spare = admin.post("/technicians", lab.credentials("{name}-spare")).text_at("id")
+  expect lab.remove(admin, spare).status() == 204
   _ = lab.reset(agent, "a", 1)
   wait(62s)
   Customer {

@@ -35,6 +35,10 @@ pub fn add_technician(admin: TestClient, name: Str) -> TestClient {
   log_in(name)
 }
 
+pub fn remove(client: TestClient, id: Str, password: Str = "admin's password") -> Reply {
+  client.post("/technicians/{id}/remove", json.object().put("password", password).finish())
+}
+
 pub fn ask_for_key(client: TestClient, host_id: Int, password: Str = "admin's password") -> Reply {
   client.post("/hosts/{host_id}/key", json.object().put("password", password).finish())
 }

@@ -1,7 +1,6 @@
-import json
 import keys { KeyChecks }
 import tasks
-import server/scenarios { Reply, TestClient, anonymous, as_user, start, wait }
+import server/scenarios { TestClient, anonymous, as_user, start, wait }
 import ./lab { with_server }
 
 with scenarios
@@ -55,10 +54,6 @@ fn id_of(admin: TestClient, number: Int) -> Text {
   admin.get("/technicians").text_at("items.{number}.id")
 }
 
-fn remove(client: TestClient, id: Str, password: Str = "admin's password") -> Reply {
-  client.post("/technicians/{id}/remove", json.object().put("password", password).finish())
-}
-
 test "a removed admin is shut out for good, and their keys and acknowledgments stay" {
   with_server(() => {
     admin = lab.log_in("admin")
@@ -69,10 +64,10 @@ test "a removed admin is shut out for good, and their keys and acknowledgments s
     wait(62s)
     expect bob.post("/alerts/1/acknowledge", "").status() == 200
 
-    expect remove(admin, bob_id).status() == 204
+    expect lab.remove(admin, bob_id).status() == 204
     for session in sessions { expect session.get("/hosts").status() == 401 }
     expect anonymous().post("/login", lab.credentials("bob")).status() == 401
-    expect remove(admin, bob_id).status() == 404
+    expect lab.remove(admin, bob_id).status() == 404
 
     agent = as_user("agent").with_header("authorization", "Bearer {key}")
     expect lab.reset(agent, "a", 2).status() == 200
@@ -93,18 +88,19 @@ test "removing an account takes another admin and their own password" {
     (cy, agent) = (lab.add_technician(admin, "cy"), lab.add_bench(admin))
     (bob_id, cy_id) = (id_of(admin, 1), id_of(admin, 2))
 
-    (refused, for_key) = (remove(admin, bob_id, "a guess"), lab.ask_for_key(admin, 1, "a guess"))
+    (refused, for_key) =
+      (lab.remove(admin, bob_id, "a guess"), lab.ask_for_key(admin, 1, "a guess"))
     expect refused.status() == 403 and refused.text_at("code") == for_key.text_at("code")
-    expect remove(admin, bob_id, "bob's password").status() == 403
+    expect lab.remove(admin, bob_id, "bob's password").status() == 403
     expect admin.post("/technicians/{bob_id}/remove", "\{}").status() == 400
-    expect remove(admin, id_of(admin, 0)).status() == 403
-    expect remove(cy, bob_id, "cy's password").status() == 403
-    for client in [agent, anonymous()] { expect remove(client, bob_id).status() == 401 }
+    expect lab.remove(admin, id_of(admin, 0)).status() == 403
+    expect lab.remove(cy, bob_id, "cy's password").status() == 403
+    for client in [agent, anonymous()] { expect lab.remove(client, bob_id).status() == 401 }
     expect admin.delete("/technicians/{bob_id}").status() == 403
-    expect remove(admin, "nobody").status() == 404
+    expect lab.remove(admin, "nobody").status() == 404
     expect names(bob) == "admin bob cy"
 
-    expect remove(admin, cy_id).status() == 204
+    expect lab.remove(admin, cy_id).status() == 204
     expect cy.get("/hosts").status() == 401 and names(bob) == "admin bob"
   })
 }
@@ -115,7 +111,7 @@ test "of two admins who remove each other at once, one remains" {
     admins = [lab.log_in("admin"), add_admin("bob")]
     (ids, all_names) = ([id_of(admins[0], 0), id_of(admins[0], 1)], ["admin", "bob"])
     statuses = simulate(only: [], () => tasks.map_index(2, i => {
-      remove(admins[i], ids[1 - i], "{all_names[i]}'s password").status()
+      lab.remove(admins[i], ids[1 - i], "{all_names[i]}'s password").status()
     }))
 
     expect statuses.sorted() == [204, 401]
