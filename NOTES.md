@@ -2,7 +2,7 @@
 
 ## Open questions about the spec
 
-- **Has a device returned if one upload both brings it back and takes it away again?** Not here, since the tree never showed it. Its wait for an alert goes on, just as its open alert would stay open.
+- **Should alerts be set aside if their dead hub has been replaced already?** They are here, and they open again whenever a device is next attached on that port, even the same replacement after a flicker.
 
 ## Rules that must always hold
 
@@ -12,11 +12,14 @@
 4. The order of arrival doesn't matter among notifications in their hubs' current generations. On one port the higher sequence number wins, and different ports reach the same tree.
 5. A device that a storm took and that stays missing gets exactly one alert, even if the storm never ends. One that came back in time gets none.
 6. An agent changes only its own host's tree, and a retired host's key does nothing.
-7. Only a technician who is signed in sees trees, history or alerts.
+7. Only a technician who is signed in sees trees, history, alerts or repairs.
 8. An upload changes nothing when it's sent again, whatever resets and notifications came between, as long as its host remembers the devices that it names (below).
 9. A device that belongs in the tree is there, in any order of arrival, if its agent keeps to README.md's numbering.
 10. At least one admin always remains.
 11. A device that doesn't return with its hub from a power cut gets an alert, whichever was reported gone first, within `SETTLE_TIME`.
+12. Every open alert is in exactly one listed repair.
+13. No alert stays set aside once its hub is back in the tree, even if the acknowledgement and the upload arrive together.
+14. Acknowledging a repair closes nothing outside it, and reopening never gives a device a second alert.
 
 ## Other rules
 
@@ -38,7 +41,11 @@
 - The history has each upload's net change, timed by its arrival. So a device that comes and goes in one upload isn't in it. Nothing in it is ever deleted.
 - A storm begins when a reset arrives, and settles once `SETTLE_TIME` has passed with no further reset on that host.
 - When a storm settles, a device that's out of the tree gets an alert if it left during the storm, or up to `SETTLE_TIME` before. So does one that left earlier along with its hub, if that hub is back or gets an alert too. Any other counts as unplugged on purpose. So a port that's reported empty after a storm has settled raises no alert, unless its hub leaves or another storm begins within `SETTLE_TIME`.
-- An alert is listed for technicians, and logged. It isn't sent anywhere.
-- Retiring a host ends its storm with no alerts, and frees its name. Alerts that it already has stay open until they're acknowledged.
+- Only an upload's net change counts for alerts and repairs. A device that one upload brings back and takes away again hasn't returned, and one that it takes away and puts back on the same port hasn't been attached.
+- An alert is listed for technicians, and logged, as is its reopening. It isn't sent anywhere.
+- A missing device whose hub is missing too, but has no alert, is a repair of its own, with an empty path.
+- An alert stays set aside under the cause that it was acknowledged with, even if a hub further up then goes missing, is acknowledged or returns.
+- An alert that's set aside keeps that `acknowledged_at` and `acknowledged_by` if its device returns, or if it's then acknowledged by itself.
+- Retiring a host ends its storm with no alerts, and frees its name. Alerts and repairs that it already has stay open until they're acknowledged.
 - Technicians whom an admin adds aren't admins. To add another admin, start the server with a new `ADMIN_NAME`.
 - Only another admin can remove an admin, and has to give their own password. The removed account's sessions end at once. The hosts' keys that it issued still work, the alerts that it acknowledged stay so, and its `ADMIN_NAME` doesn't bring it back.
