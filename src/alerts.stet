@@ -7,6 +7,7 @@ import server/http
 import server/owned
 import server/verbs { Verbs }
 import ./access { Technician }
+import ./repairs
 
 pub fn add_routes(edit router: http.Router<Text>) {
   router.read("GET /alerts", list_alerts)
@@ -29,7 +30,7 @@ data Alert is Json, Row {
 }
 
 type Scope = open | all
-data Filter is http.Query { show: Scope = :open, host_id: Int? = none }
+data Filter is http.Query { show: Scope = :open, host_id: Int? = none, repair: Int? = none }
 
 fn list_alerts(technician: Technician, filter: Filter, paging: owned.Wanted<100>) -> Page<Alert> {
   var rows = access.all_alerts(technician).read_only()
@@ -38,7 +39,11 @@ fn list_alerts(technician: Technician, filter: Filter, paging: owned.Wanted<100>
   }
 
   if filter.host_id is some(host_id) { rows = rows.where("host_id = {host_id}") }
-  db.page<Alert>(rows, "id desc", paging.page())
+  id = filter.repair else return db.page<Alert>(rows, "id desc", paging.page())
+  db.snapshot(tx => {
+    in_repair = repairs.find(edit tx, access.all_alerts(technician).read_only(), id) else "false"
+    tx.page<Alert>(rows.where(in_repair), "id desc", paging.page())
+  })
 }
 
 // The first technician to do this is the one who's recorded.

@@ -1,0 +1,46 @@
+// Traces a host's missing devices up to their causes. A device is missing here if it has an alert,
+// acknowledged or not, and hasn't returned.
+//
+// Only a hub can have anything behind it, so this works on the hubs alone. A host has a limit on
+// those, and none on its alerts.
+import sql { Row }
+
+// The alert of a missing device that another missing device was on.
+pub data MissingHub is Row { id: Int, device: Text, hub: Text?, port: Int? }
+
+pub type Outages {
+  pub readonly missing: Map<Text, MissingHub>,
+  // For each missing hub, the one that it's behind and that's behind none. That may be itself.
+  pub readonly causes: Map<Text, Text>,
+}
+
+// A device was in the tree until it left, and so was its hub. So no hub left before a device that's
+// behind it, hubs that left together were in one tree, and going up always ends at a cause.
+pub fn trace(take missing: Map<Text, MissingHub>) -> Outages {
+  var causes = Map<Text, Text>(), pending = List<Text>(), below = Map<Text, List<Text>>()
+  for device, alert in missing {
+    if alert.hub is some(hub) and missing.has(hub) {
+      below.get_or_insert(hub, []).push(device)
+    } else {
+      causes[device] = device
+      pending.push(device)
+    }
+  }
+
+  while pending.pop() is some(hub) {
+    for device in below.get(hub) else continue {
+      causes[device] = causes[hub]
+      pending.push(device)
+    }
+  }
+
+  Outages { missing, causes }
+}
+
+// Returns the cause that an alert on this hub is behind, or none if such an alert is a cause.
+pub fn Outages.cause_behind(self, hub: Text?) -> Text? { @causes.get(try hub) }
+
+// The alerts that are behind a cause are those on these hubs.
+pub fn Outages.hubs_of(self, cause: Str) -> List<Text> {
+  @causes.filter((_, its_cause) => its_cause == cause).keys()
+}
