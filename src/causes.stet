@@ -44,3 +44,17 @@ pub fn Outages.cause_behind(self, hub: Text?) -> Text? { @causes.get(try hub) }
 pub fn Outages.hubs_of(self, cause: Str) -> List<Text> {
   @causes.filter((_, its_cause) => its_cause == cause).keys()
 }
+
+// The ids of the open alerts whose devices were on one hub.
+pub data OpenAlerts is Row { hub: Text?, ids: List<Int> }
+
+// Counts them by the id of their repair.
+pub fn Outages.count_by_repair(self, open: [OpenAlerts]) -> Map<Int, Int> {
+  var counts = Map<Int, Int>()
+  for alerts in open {
+    cause_id = @cause_behind(alerts.hub).map(cause => @missing[cause].id)
+    for id in alerts.ids { counts.increment(cause_id else id) }
+  }
+
+  counts
+}

@@ -18,6 +18,7 @@ import ./storage
 import ./storms
 import ./history
 import ./hosts
+import ./repairs
 import ./technicians
 import ./trees
 import ./uploads
@@ -37,6 +38,7 @@ fn add_routes(edit router: http.Router<Text>) {
   trees.add_routes(edit router)
   history.add_routes(edit router)
   alerts.add_routes(edit router)
+  repairs.add_routes(edit router)
   router.background(storms.run)
   router.health("/healthz", () => true)
 }

@@ -1,9 +1,74 @@
 // A repair is a cause, with all of the alerts that are behind it. None is saved, so repairs always
 // follow the alerts as they are now.
+import format
+import json { Json }
 import sql { Row }
-import server/db { Tx }
-import ./access { Alerts }
-import ./causes { MissingHub, Outages }
+import server/db { Page, Tx }
+import server/http
+import server/owned
+import server/row
+import server/verbs { Verbs }
+import ./access { Alerts, Technician }
+import ./causes { MissingHub, OpenAlerts, Outages }
+import ./paths { Step }
+import ./storage
+import ./tree
+
+pub fn add_routes(edit router: http.Router<Text>) { router.query("GET /repairs", list_repairs) }
+
+data Cause is Json, Row {
+  id: Int,
+  host_id: Int,
+  device: Text,
+  hub: Text?,
+  port: Int?,
+  missing_since: Moment,
+}
+
+data Repair is Json { cause: format.Flat<Cause>, host_name: Text, open: Int, path: List<Step> }
+data Filter is http.Query { host_id: Int? = none }
+
+fn list_repairs(
+  technician: Technician,
+  edit tx: Tx,
+  filter: Filter,
+  paging: owned.Wanted<100>,
+) -> Page<Repair> {
+  var alerts = access.all_alerts(technician).read_only()
+  if filter.host_id is some(host_id) { alerts = alerts.where("host_id = {host_id}") }
+  counts = count_open(edit tx, alerts)
+  page = tx.page<Cause>(alerts.where("id = any({counts.keys()})"), "id desc", paging.page())
+
+  var items = List<Repair>()
+  for host_id, on_host in page.items.group_by(cause => cause.host_id) {
+    host_name = row.required(
+      tx.one<Text>("select name from {access.all_hosts(technician)} where id = {host_id}")
+    )
+    current =
+      tree.of(storage.load(edit tx, access.host_for_technician(edit tx, technician, host_id)))
+    for cause in on_host {
+      path = paths.down_to(current, cause.hub, cause.port)
+      items.push(Repair { cause: format.Flat(cause), host_name, open: counts[cause.id], path })
+    }
+  }
+
+  Page { items: items.sorted_by(repair => -repair.cause.value.id), next: page.next }
+}
+
+// Counts the open alerts of each repair that has any, by the repair's id.
+fn count_open(edit tx: Tx, alerts: sql.Rows<Alerts>) -> Map<Int, Int> {
+  open = alerts.where("returned_at is null and acknowledged_at is null")
+  var counts = Map<Int, Int>()
+  for host_id in tx.all<Int>("select distinct host_id from {open}") {
+    by_hub = tx.all<OpenAlerts>(
+      "select hub, array_agg(id) as ids from {open} where host_id = {host_id} group by hub"
+    )
+    outages = load_outages(edit tx, alerts.where("host_id = {host_id}"))
+    for id, count in outages.count_by_repair(by_hub) { counts[id] = count }
+  }
+
+  counts
+}
 
 // `alerts` are one host's.
 fn load_outages(edit tx: Tx, alerts: sql.Rows<Alerts>) -> Outages {
@@ -17,8 +82,6 @@ fn load_outages(edit tx: Tx, alerts: sql.Rows<Alerts>) -> Outages {
     """)
   causes.trace(Map.of(hubs, alert => (alert.device, alert)))
 }
-
-data Cause is Row { id: Int, host_id: Int, device: Text, hub: Text? }
 
 // Returns the condition that picks a repair's alerts, or none if `id` isn't now a cause.
 pub fn find(edit tx: Tx, alerts: sql.Rows<Alerts>, id: Int) -> sql.Where<Alerts>? {

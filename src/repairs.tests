@@ -1,6 +1,6 @@
 import json
 import keys { KeyChecks }
-import server/scenarios { TestClient, wait }
+import server/scenarios { TestClient, anonymous, wait }
 import ./lab { on }
 import ./messages { Declaration, Notification, Reset }
 
@@ -57,6 +57,21 @@ fn acknowledge_alone(admin: TestClient, device: Str) {
   expect admin.post("/alerts/{id_of(admin, device)}/acknowledge", "").status() == 200
 }
 
+// Gives each repair's device, its count of open alerts and its path.
+fn listed(admin: TestClient, query: Str = "") -> List<Text> {
+  var repairs = List<Text>()
+  for item in json.parse(admin.get("/repairs{query}").body).at("items").items() {
+    var line = "{item.at("device").text()} {item.at("open").int()}"
+    for step in item.at("path").items() {
+      line.add(" {step.at("hub").text()}/{step.at("port").int()}")
+    }
+
+    repairs.push(line)
+  }
+
+  repairs
+}
+
 test "a repair's alerts are its cause and all that's behind it on that host" {
   with_server(() => {
     admin = lab.log_in("admin")
@@ -86,5 +101,77 @@ test "the filter for a repair works with the others, and leaves out what has ret
     expect lab.alerted(admin, "{repair}&show=all") == "probe c a"
     upload(agent, [], [on("root", 1, "a", 11, generation: 1)])
     expect lab.alerted(admin, "{repair}&show=all") == ""
+  })
+}
+
+test "each cause is listed once, with its host's name, its open alerts and the path to its port" {
+  with_server(() => {
+    admin = lab.log_in("admin")
+    (ann, agent) = (lab.add_technician(admin, "ann"), add_broken_host(admin))
+    expect listed(ann) == ["cam 1 root/2 b/2", "a 4 root/1"]
+
+    (repairs, alerts) = (ann.get("/repairs"), ann.get("/alerts"))
+    expect lab.column(repairs, "items", "host_name") == "bench-1 bench-1"
+    expect repairs.json_at("items.1.path") == `[{"hub":"root","port":1}]`
+    for field in ["id", "host_id", "device", "hub", "port", "missing_since"] {
+      expect repairs.json_at("items.1.{field}") == alerts.json_at("items.4.{field}")
+    }
+
+    for client in [agent, anonymous()] { expect client.get("/repairs").status() == 401 }
+  })
+}
+
+test "a repair is listed while any of its alerts is open" {
+  with_server(() => {
+    admin = lab.log_in("admin")
+    _ = add_broken_host(admin)
+    for device in ["cam", "a", "c", "disk"] { acknowledge_alone(admin, device) }
+    expect listed(admin) == ["a 1 root/1"]
+    acknowledge_alone(admin, "probe")
+    expect listed(admin).is_empty()
+  })
+}
+
+test "repairs merge when a hub goes missing, and come in pages across hosts" {
+  with_server(() => {
+    admin = lab.log_in("admin")
+    (agent, _) = (add_broken_host(admin), add_broken_host(admin, "bench-2"))
+    _ = lab.reset(agent, "root", 2)
+    settle()
+    expect listed(admin) == ["b 3 root/2", "cam 1 root/2 b/2", "a 4 root/1", "a 4 root/1"]
+    expect lab.column(admin.get("/repairs"), "items", "host_name")
+      == "bench-1 bench-2 bench-2 bench-1"
+    expect lab.alerted(admin, "?repair={id_of(admin, "b")}") == "phone b cam"
+    expect listed(admin, "?host_id=3").is_empty()
+
+    first_page = "?host_id=1&limit=1"
+    last_page = "{first_page}&after={admin.get("/repairs{first_page}").text_at("next")}"
+    expect listed(admin, first_page) == ["b 3 root/2"]
+      and listed(admin, last_page) == ["a 4 root/1"]
+    expect not admin.get("/repairs{last_page}").contains(`"next"`)
+  })
+}
+
+test "a path follows today's tree, and is empty while the cause's hub isn't in it" {
+  with_server(() => {
+    admin = lab.log_in("admin")
+    agent = add_broken_host(admin)
+    upload(agent, [], [on("root", 2, none, 10, generation: 1)])
+    settle()
+    expect listed(admin) == ["cam 1", "a 4 root/1"]
+    upload(agent, [], [on("root", 3, "b", 11, generation: 1)])
+    expect listed(admin) == ["cam 1 root/3 b/2", "a 4 root/1"]
+  })
+}
+
+test "a root that goes missing is a cause with no hub and no path" {
+  with_server(() => {
+    admin = lab.log_in("admin")
+    agent = add_broken_host(admin)
+    expect agent.post("/uploads", `{"hubs":[{"hub":"root","ports":4}]}`).status() == 200
+    _ = lab.reset(agent, "root", 2)
+    settle()
+    expect listed(admin) == ["root 8"]
+    expect lab.alerted(admin, "?repair={id_of(admin, "root")}") == lab.alerted(admin)
   })
 }
