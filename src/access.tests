@@ -12,8 +12,10 @@ fn set_up(name: Str) -> Customer {
   (technician, agent) = (lab.add_technician(admin, name), lab.add_bench(admin, name))
   spare = admin.post("/technicians", lab.credentials("{name}-spare")).text_at("id")
   expect lab.remove(admin, spare).status() == 204
-  _ = lab.reset(agent, "a", 1)
+  _ = lab.reset(agent, "root", 1)
   wait(62s)
+  repair = technician.get("/repairs").int_at("items.0.id")
+  expect technician.post("/repairs/{repair}/acknowledge", "").status() == 200
   Customer {
     people: [technician, agent],
     staff: [admin],

@@ -1,5 +1,6 @@
 // A repair is a cause, with all of the alerts that are behind it. None is saved, so repairs always
 // follow the alerts as they are now.
+import error
 import format
 import json { Json }
 import sql { Row }
@@ -14,7 +15,10 @@ import ./paths { Step }
 import ./storage
 import ./tree
 
-pub fn add_routes(edit router: http.Router<Text>) { router.query("GET /repairs", list_repairs) }
+pub fn add_routes(edit router: http.Router<Text>) {
+  router.query("GET /repairs", list_repairs)
+  router.change("POST /repairs/:id/acknowledge", acknowledge)
+}
 
 data Cause is Json, Row {
   id: Int,
@@ -68,6 +72,19 @@ fn count_open(edit tx: Tx, alerts: sql.Rows<Alerts>) -> Map<Int, Int> {
   }
 
   counts
+}
+
+data Closed is Json { acknowledged: Int }
+
+fn acknowledge(technician: Technician, edit tx: Tx, id: Int) -> Closed {
+  alerts = access.all_alerts(technician)
+  in_repair = error.found(find(edit tx, alerts.read_only(), id))
+  acknowledged = tx.execute_and_count("""
+    update {alerts.where(in_repair)}
+    set acknowledged_at = now(), acknowledged_by = {technician.id}
+    where acknowledged_at is null
+    """)
+  Closed { acknowledged }
 }
 
 // `alerts` are one host's.

@@ -1,6 +1,6 @@
 import json
 import keys { KeyChecks }
-import server/scenarios { TestClient, anonymous, wait }
+import server/scenarios { Reply, TestClient, anonymous, wait }
 import ./lab { on }
 import ./messages { Declaration, Notification, Reset }
 
@@ -55,6 +55,17 @@ fn id_of(admin: TestClient, device: Str, host_id: Int = 1) -> Int {
 
 fn acknowledge_alone(admin: TestClient, device: Str) {
   expect admin.post("/alerts/{id_of(admin, device)}/acknowledge", "").status() == 200
+}
+
+fn acknowledge_repair(admin: TestClient, device: Str) -> Reply {
+  admin.post("/repairs/{id_of(admin, device)}/acknowledge", "")
+}
+
+// Acknowledges the device's repair, and returns how many alerts that closed.
+fn close_repair(admin: TestClient, device: Str) -> Int {
+  reply = acknowledge_repair(admin, device)
+  expect reply.status() == 200
+  reply.int_at("acknowledged")
 }
 
 // Gives each repair's device, its count of open alerts and its path.
@@ -173,5 +184,67 @@ test "a root that goes missing is a cause with no hub and no path" {
     settle()
     expect listed(admin) == ["root 8"]
     expect lab.alerted(admin, "?repair={id_of(admin, "root")}") == lab.alerted(admin)
+  })
+}
+
+test "acknowledging a repair closes its open alerts and no others, and records who and when" {
+  with_server(() => {
+    admin = lab.log_in("admin")
+    ann = lab.add_technician(admin, "ann")
+    for name in ["bench-1", "bench-2"] { _ = add_broken_host(admin, name) }
+    acknowledge_alone(admin, "c")
+    wait(1m)
+    expect close_repair(ann, "a") == 3 and close_repair(admin, "a") == 0
+    expect listed(ann, "?host_id=1") == ["cam 1 root/2 b/2"]
+    expect lab.alerted(ann, "?host_id=1") == "cam"
+    expect lab.alerted(ann, "?host_id=2") == "probe disk cam c a"
+
+    accounts = admin.get("/technicians")
+    (admin_id, ann_id) = (accounts.text_at("items.0.id"), accounts.text_at("items.1.id"))
+    closed = ann.get("/alerts?show=all&repair={id_of(ann, "a")}")
+    expect lab.column(closed, "items", "acknowledged_by") == "{ann_id} {ann_id} {admin_id} {ann_id}"
+    for i in 0..4 {
+      expect closed.is_time_near("items.{i}.acknowledged_at", 0s) == (i != 2)
+    }
+  })
+}
+
+test "only a technician can acknowledge a repair, and only by its cause's id" {
+  with_server(() => {
+    admin = lab.log_in("admin")
+    agent = add_broken_host(admin)
+    for client in [agent, anonymous()] {
+      expect client.post("/repairs/{id_of(admin, "a")}/acknowledge", "").status() == 401
+    }
+
+    for device in ["disk", "c"] { expect acknowledge_repair(admin, device).status() == 404 }
+    expect admin.post("/repairs/99/acknowledge", "").status() == 404
+    expect lab.alerted(admin) == "probe disk cam c a"
+  })
+}
+
+test "a retired host's repairs are listed until they're acknowledged" {
+  with_server(() => {
+    admin = lab.log_in("admin")
+    _ = lab.reset(add_broken_host(admin), "root", 2)
+    settle()
+    expect acknowledge_repair(admin, "cam").status() == 404
+    expect admin.post("/hosts/1/retire", "").status() == 200
+    expect listed(admin) == ["b 3 root/2", "a 4 root/1"]
+    expect close_repair(admin, "b") == 3
+    expect listed(admin) == ["a 4 root/1"]
+  })
+}
+
+test "a fault closes all of a repair's alerts or none" {
+  set_time_limit(5m)
+  with_server(() => {
+    admin = lab.log_in("admin")
+    _ = add_broken_host(admin)
+    path = "/repairs/{id_of(admin, "a")}/acknowledge"
+    reply = simulate(() => admin.post(path, ""))
+    expect scenarios.becomes_true(2m, () => admin.get("/alerts").end is :status(200))
+    open = lab.alerted(admin)
+    expect open == "cam" or (open == "probe disk cam c a" and reply.end is not :status(200))
   })
 }
