@@ -15,7 +15,7 @@ pub fn add_routes(edit router: http.Router<Text>) {
 }
 
 // `hub` and `port` say where the device was. An alert is open until the device returns, or a
-// technician acknowledges it.
+// technician acknowledges it. repairs.stet may open it again.
 data Alert is Json, Row {
   id: Int,
   host_id: Int,
@@ -46,12 +46,13 @@ fn list_alerts(technician: Technician, filter: Filter, paging: owned.Wanted<100>
   })
 }
 
-// The first technician to do this is the one who's recorded.
+// This closes it for good, even if it was set aside. The first technician to acknowledge it is the
+// one who's recorded.
 fn acknowledge(technician: Technician, edit tx: Tx, id: Int) -> Alert {
   error.found(tx.execute_one<Alert>("""
     update {access.all_alerts(technician)}
     set acknowledged_at = coalesce(acknowledged_at, now()),
-      acknowledged_by = coalesce(acknowledged_by, {technician.id})
+      acknowledged_by = coalesce(acknowledged_by, {technician.id}), set_aside_under = null
     where id = {id} returning *
     """))
 }

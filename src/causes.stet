@@ -4,6 +4,7 @@
 // Only a hub can have anything behind it, so this works on the hubs alone. A host has a limit on
 // those, and none on its alerts.
 import sql { Row }
+import ./changes { Change }
 
 // The alert of a missing device that another missing device was on.
 pub data MissingHub is Row { id: Int, device: Text, hub: Text?, port: Int? }
@@ -57,4 +58,23 @@ pub fn Outages.count_by_repair(self, open: [OpenAlerts]) -> Map<Int, Int> {
   }
 
   counts
+}
+
+// Stands for the alerts on one hub that were set aside under one cause.
+pub data SetAside is Row { hub: Text, cause_id: Int }
+
+// Returns those that an upload opens again, given the outages that it left.
+pub fn Outages.due_to_reopen(self, set_aside: [SetAside], made: [Change]) -> List<SetAside> {
+  by_id = Map.of(@missing.values(), alert => (alert.id, alert))
+  filled: Set<(Text?, Int?)> = Set.of(made.filter_map(change => {
+    if change.kind is not :attached { return none }
+    (try change.hub, try change.port)
+  }))
+
+  // They were behind their cause until this upload, though it may be behind another by now. So they
+  // have been parted from it exactly if the two are in different repairs.
+  set_aside.filter(alerts => {
+    cause = by_id.get(alerts.cause_id) else return true
+    @causes.get(alerts.hub) != @causes.get(cause.device) or filled.has((cause.hub, cause.port))
+  })
 }

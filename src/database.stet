@@ -139,5 +139,14 @@ pub Migrations is db.Schema {
     // to waiting until the storm settles.
     db.step("add_absence_due_since", "alter table absence add column due_since timestamptz")
       .ignorable(),
+    // This is the id of the cause whose repair closed an alert, unless it's closed for good.
+    db.step("add_alert_set_aside_under", "alter table alert add column set_aside_under bigint"),
+    db.step(
+      "index_alerts_set_aside",
+      """
+        create index concurrently if not exists alert_set_aside on alert (host_id)
+        where returned_at is null and set_aside_under is not null
+        """,
+    ),
   ]
 }

@@ -9,8 +9,9 @@ import server/http
 import server/owned
 import server/row
 import server/verbs { Verbs }
-import ./access { Alerts, Technician }
-import ./causes { MissingHub, OpenAlerts, Outages }
+import ./access { Alerts, HostAccess, Technician }
+import ./causes { MissingHub, OpenAlerts, Outages, SetAside }
+import ./changes { Change }
 import ./paths { Step }
 import ./storage
 import ./tree
@@ -76,15 +77,42 @@ fn count_open(edit tx: Tx, alerts: sql.Rows<Alerts>) -> Map<Int, Int> {
 
 data Closed is Json { acknowledged: Int }
 
+// Nobody can know whether the devices behind a dead hub work, so only the cause is closed for good.
 fn acknowledge(technician: Technician, edit tx: Tx, id: Int) -> Closed {
   alerts = access.all_alerts(technician)
   in_repair = error.found(find(edit tx, alerts.read_only(), id))
   acknowledged = tx.execute_and_count("""
     update {alerts.where(in_repair)}
-    set acknowledged_at = now(), acknowledged_by = {technician.id}
+    set acknowledged_at = now(), acknowledged_by = {technician.id},
+      set_aside_under = nullif({id}, id)
     where acknowledged_at is null
     """)
   Closed { acknowledged }
+}
+
+// Call this in the transaction that made the changes, once the alerts of the devices that returned
+// are closed.
+pub fn reopen(edit tx: Tx, host: HostAccess, made: [Change]) {
+  if not made.any(change => change.kind is :attached) { return }
+
+  waiting = access.alerts(host).where("returned_at is null and set_aside_under is not null")
+  set_aside = tx.all<SetAside>("""
+    select distinct hub, set_aside_under as cause_id from {waiting}
+    where hub is not null and set_aside_under is not null
+    """)
+  if set_aside.is_empty() { return }
+
+  due = load_outages(edit tx, access.alerts(host).read_only()).due_to_reopen(set_aside, made)
+  if due.is_empty() { return }
+
+  // See load_outages for the `is true`.
+  (hubs, cause_ids) = (due.map(alerts => alerts.hub), due.map(alerts => alerts.cause_id))
+  count = tx.execute_and_count("""
+    update {waiting} set acknowledged_at = null, acknowledged_by = null, set_aside_under = null
+    where ((hub, set_aside_under) in (select * from unnest({hubs}::text[], {cause_ids}::bigint[])))
+      is true
+    """)
+  tx.log_after_commit("alerts that were set aside on host {host.id} are open again: {count}")
 }
 
 // `alerts` are one host's.

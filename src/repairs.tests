@@ -1,6 +1,7 @@
 import json
 import keys { KeyChecks }
-import server/scenarios { Reply, TestClient, anonymous, wait }
+import tasks
+import server/scenarios { Reply, TestClient, anonymous, checkpoint, kill, start, wait }
 import ./lab { on }
 import ./messages { Declaration, Notification, Reset }
 
@@ -246,5 +247,141 @@ test "a fault closes all of a repair's alerts or none" {
     expect scenarios.becomes_true(2m, () => admin.get("/alerts").end is :status(200))
     open = lab.alerted(admin)
     expect open == "cam" or (open == "probe disk cam c a" and reply.end is not :status(200))
+  })
+}
+
+// ## Alerts that are set aside
+
+fn bring_back_a(agent: TestClient, with_it: List<Notification> = []) {
+  upload(
+    agent,
+    [Reset { hub: "a", generation: 1 }],
+    [on("root", 1, "a", 10, generation: 1)] + with_it,
+  )
+}
+
+test "what a hub comes back without is open again as it was, even after a restart" {
+  with_server(() => {
+    admin = lab.log_in("admin")
+    agent = add_broken_host(admin)
+    before = admin.get("/alerts")
+    expect close_repair(admin, "a") == 4 and close_repair(admin, "a") == 0
+    expect listed(admin) == ["cam 1 root/2 b/2"] and lab.alerted(admin) == "cam"
+
+    kill()
+    start([])
+    since = checkpoint()
+    bring_back_a(agent, [on("a", 1, "disk", 11, generation: 1)])
+    after = admin.get("/alerts")
+    expect lab.column(after, "items", "device") == "probe cam c"
+    expect after.json_at("items.0") == before.json_at("items.0")
+    expect after.json_at("items.2") == before.json_at("items.3")
+    expect since.was_logged("set aside on host 1 are open again: 2")
+    expect listed(admin) == ["cam 1 root/2 b/2", "c 2 root/1 a/2"]
+    expect acknowledge_repair(admin, "a").status() == 404
+
+    settle()
+    all_alerts = admin.get("/alerts?show=all")
+    expect lab.column(all_alerts, "items", "device") == "probe disk cam c a"
+    expect all_alerts.is_time_near("items.1.returned_at", -3s)
+    expect all_alerts.text_at("items.1.acknowledged_at")
+      == all_alerts.text_at("items.4.acknowledged_at")
+  })
+}
+
+test "an alert that's acknowledged by itself is closed for good, before its repair or after" {
+  with_server(() => {
+    admin = lab.log_in("admin")
+    agent = add_broken_host(admin)
+    acknowledge_alone(admin, "probe")
+    expect listed(admin) == ["cam 1 root/2 b/2", "a 3 root/1"]
+    expect close_repair(admin, "a") == 3
+    acknowledge_alone(admin, "disk")
+    bring_back_a(agent)
+    expect lab.alerted(admin) == "cam c"
+    expect listed(admin) == ["cam 1 root/2 b/2", "c 1 root/1 a/2"]
+  })
+}
+
+test "replacing a dead hub opens what was behind it, but not its own alert" {
+  with_server(() => {
+    admin = lab.log_in("admin")
+    agent = add_broken_host(admin)
+    expect close_repair(admin, "a") == 4
+    hubs: List<Declaration> = [Declaration { hub: "d", ports: 4 }]
+    news: List<Notification> = [on("root", 1, "d", 10, generation: 1), on("d", 1, "disk", 11)]
+    body = json.object().put("hubs", hubs).put("notifications", news).finish()
+    expect agent.post("/uploads", body).status() == 200
+    expect lab.alerted(admin) == "probe cam c"
+    expect listed(admin) == ["cam 1 root/2 b/2", "a 2 root/1"]
+  })
+}
+
+test "a hub in between that returns elsewhere opens only what was behind it" {
+  with_server(() => {
+    admin = lab.log_in("admin")
+    agent = add_broken_host(admin)
+    expect close_repair(admin, "a") == 4
+    upload(agent, [Reset { hub: "c", generation: 1 }], [on("root", 3, "c", 10, generation: 1)])
+    expect lab.alerted(admin) == "probe cam"
+    expect listed(admin) == ["probe 1 root/3 c/1", "cam 1 root/2 b/2"]
+  })
+}
+
+test "nothing opens again for another port or host, or with no net change" {
+  with_server(() => {
+    admin = lab.log_in("admin")
+    (agent, other) = (add_broken_host(admin), add_broken_host(admin, "bench-2"))
+    expect close_repair(admin, "a") == 4
+    bring_back_a(other)
+    upload(
+      agent,
+      [],
+      [
+        on("root", 1, "a", 10, generation: 1),
+        on("root", 1, none, 11, generation: 1),
+        on("root", 3, "mouse", 12, generation: 1),
+        on("b", 1, "tablet", 13, generation: 1),
+      ],
+    )
+    expect lab.alerted(admin, "?host_id=1") == "cam"
+  })
+}
+
+test "an alert stays under its own cause while a hub further up is lost and comes back" {
+  with_server(() => {
+    admin = lab.log_in("admin")
+    agent = add_broken_host(admin)
+    bring_back_a(agent, [on("a", 1, "disk", 11, generation: 1)])
+    expect close_repair(admin, "c") == 2
+    _ = lab.reset(agent, "root", 2)
+    settle()
+    expect close_repair(admin, "a") == 2
+    expect lab.alerted(admin) == "phone b cam"
+
+    upload(agent, [Reset { hub: "a", generation: 2 }], [on("root", 1, "a", 12, generation: 2)])
+    expect lab.alerted(admin) == "phone disk b cam"
+    upload(agent, [], [on("a", 2, "mouse", 13, generation: 2)])
+    expect lab.alerted(admin) == "phone disk b probe cam"
+  })
+}
+
+test "nothing stays set aside if its hub returns just as its repair is acknowledged" {
+  set_time_limit(5m)
+  with_server(() => {
+    admin = lab.log_in("admin")
+    agent = add_broken_host(admin)
+    path = "/repairs/{id_of(admin, "a")}/acknowledge"
+    replies = simulate(only: [], () => tasks.map_index(2, i => {
+      if i == 0 {
+        admin.post(path, "")
+      } else {
+        lab.notify(agent, [on("root", 1, "a", 10, generation: 1)])
+      }
+    }))
+
+    expect replies[1].status() == 200
+    expect replies[0].status() == 404 or replies[0].int_at("acknowledged") == 4
+    expect lab.alerted(admin) == "probe disk cam c"
   })
 }

@@ -7,6 +7,7 @@ import ./access { Agent }
 import ./changes
 import ./history
 import ./intake { Receipt, Upload }
+import ./repairs
 import ./storage
 import ./storms
 import ./topology { Topology }
@@ -45,6 +46,7 @@ fn upload(agent: Agent, edit tx: Tx, sent: Upload) -> Receipt {
 
   history.record(edit tx, host, made)
   storms.follow(edit tx, host, made, current)
+  repairs.reopen(edit tx, host, made)
   receipt
 }
 
