@@ -57,6 +57,13 @@ pub fn Bench.plug(edit self, device: Int, hub: Int, port: Int) {
   @announce(device)
 }
 
+pub fn Bench.plug_some(edit self, edit rng: random.Rng, tries: Int) {
+  for _ in 0..tries {
+    device = 1 + rng.below(device_count - 1)
+    @plug(device, rng.below(hub_count), 1 + rng.below(port_count))
+  }
+}
+
 pub fn Bench.unplug(edit self, device: Int) {
   (hub, port) = @plugged.swap_remove(device) else return
   if @is_live(hub) { @notify(hub, port, none) } else { @unnoticed.push((hub, port)) }

@@ -23,14 +23,14 @@ const longest_wait = 70s
 // A run takes a few seconds. Widen this for a longer search.
 type Seed = Int where 0 <= it < 24
 
-fn add_host(admin: TestClient, name: Str) -> TestClient {
+pub fn add_host(admin: TestClient, name: Str) -> TestClient {
   agent = lab.add_host(admin, name)
   hubs = json.object().put("hubs", bench.declarations()).finish()
   expect agent.post("/uploads", hubs).status() == 200
   agent
 }
 
-fn upload(agent: TestClient, sent: [Message]) {
+pub fn upload(agent: TestClient, sent: [Message]) {
   var resets = List<Reset>(), notifications = List<Notification>()
   for message in sent {
     match message {
@@ -44,11 +44,11 @@ fn upload(agent: TestClient, sent: [Message]) {
 }
 
 data Alert { device: Text, place: Place, has_returned: Bool = false, is_acknowledged: Bool = false }
-data Place { hub: Text, port: Int }
+pub data Place { hub: Text, port: Int }
 
 fn Alert.is_open(self) -> Bool { not @has_returned and not @is_acknowledged }
 
-fn place_in(item: json.Node) -> Place {
+pub fn place_in(item: json.Node) -> Place {
   Place { hub: item.at("hub").text(), port: item.at("port").int() }
 }
 
@@ -69,7 +69,7 @@ fn alerts_of(admin: TestClient, host_id: Int, show: Str = "all") -> List<Alert> 
   alerts
 }
 
-fn tree_of(admin: TestClient, host_id: Int) -> Map<Text, Place> {
+pub fn tree_of(admin: TestClient, host_id: Int) -> Map<Text, Place> {
   reply = json.parse(admin.get("/hosts/{host_id}/tree").body)
   var places = Map<Text, Place>()
   for item in reply.at("devices").items() {
@@ -124,13 +124,6 @@ test "a storm leaves one open alert for each device that it took, and none for t
       expect alerts_of(admin, 1) == alerts and tree_of(admin, 1) == shown
     }
   })
-}
-
-fn Bench.plug_some(edit self, edit rng: random.Rng, tries: Int) {
-  for _ in 0..tries {
-    device = 1 + rng.below(bench.device_count - 1)
-    @plug(device, rng.below(bench.hub_count), 1 + rng.below(bench.port_count))
-  }
 }
 
 // Hub 1 loses its power, with most of the devices below it, and comes back with some of them.

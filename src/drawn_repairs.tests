@@ -1,0 +1,181 @@
+// Plays drawn storms, repairs and acknowledgements on the real server, beside a slow model of the
+// rules in README.md. The model takes the tree and each new alert from the server.
+import json
+import keys { KeyChecks }
+import random
+import server/scenarios { TestClient, wait }
+import ./bench { Bench }
+import ./drawn_storms { Place }
+import ./lab
+
+with scenarios
+with Keys, KeyChecks = lab.database_keys()
+
+// A run takes a few seconds. Widen this for a longer search.
+type Seed = Int where 0 <= it < 24
+
+type State = open | set_aside(Int) | closed | returned
+data Alert { id: Int, device: Text, place: Place, state: State }
+data Repair { id: Int, open: Int, path: List<Place> }
+
+// Its alerts are newest first.
+data Model { tree: Map<Text, Place> = Map(), alerts: List<Alert> = [] }
+
+fn Model.missing(self) -> List<Alert> { @alerts.filter(alert => alert.state is not :returned) }
+
+fn Model.is_behind(self, one: Alert, other: Alert) -> Bool {
+  other.state is not :returned
+    and (one.place.hub == other.device
+      or @missing().any(hub => one.place.hub == hub.device and @is_behind(hub, other)))
+}
+
+// It's empty unless `id` is a cause.
+fn Model.repair(self, id: Int) -> List<Alert> {
+  missing = @missing()
+  cause = missing.first_where(alert => alert.id == id) else return []
+  if missing.any(other => @is_behind(cause, other)) { return [] }
+  missing.filter(alert => alert.id == id or @is_behind(alert, cause))
+}
+
+fn Model.path(self, last: Place) -> List<Place> {
+  if last.hub == "0" { return [last] }
+  @path(@tree.get(last.hub) else return []) + [last]
+}
+
+fn Model.repairs(self) -> List<Repair> {
+  @alerts.filter_map(cause => {
+    open = @repair(cause.id).count(alert => alert.state is :open)
+    if open == 0 { return none }
+    Repair { id: cause.id, open, path: @path(cause.place) }
+  })
+}
+
+// Returns how many alerts that closes, or none if `id` isn't a cause.
+fn Model.acknowledge_repair(edit self, id: Int) -> Int? {
+  repair = @repair(id)
+  if repair.is_empty() { return none }
+  for edit alert in @alerts {
+    if alert.state is :open and repair.has(alert) {
+      alert.state = if alert.id == id { :closed } else { :set_aside(id) }
+    }
+  }
+
+  repair.count(alert => alert.state is :open)
+}
+
+fn Model.see_tree(edit self, tree: Map<Text, Place>) {
+  filled = tree.filter((device, place) => @tree.get(device) != place).values()
+  @tree = tree
+  for edit alert in @alerts {
+    if tree.has(alert.device) { alert.state = :returned }
+  }
+
+  for at, alert in copy @alerts {
+    :set_aside(id) = alert.state else continue
+    cause = @alerts.first_where(other => other.id == id) else panic("no alert is deleted")
+    if not @is_behind(alert, cause) or filled.has(cause.place) { @alerts[at].state = :open }
+  }
+}
+
+fn Model.see_new_alerts(edit self, admin: TestClient) {
+  page = json.parse(admin.get("/alerts?show=all").body)
+  expect page.at("next").opt_text() is none
+  var new = List<Alert>()
+  for item in page.at("items").items() {
+    (id, device) = (item.at("id").int(), item.at("device").text())
+    if @alerts.any(alert => alert.id == id) { continue }
+    expect not @missing().any(alert => alert.device == device)
+    new.push(Alert { id, device, place: drawn_storms.place_in(item), state: :open })
+  }
+
+  @alerts = new + @alerts
+}
+
+fn listed_ids(admin: TestClient, query: Str = "") -> List<Int> {
+  var ids = List<Int>()
+  for item in json.parse(admin.get("/alerts{query}").body).at("items").items() {
+    ids.push(item.at("id").int())
+  }
+
+  ids
+}
+
+fn listed_repairs(admin: TestClient) -> List<Repair> {
+  var repairs = List<Repair>()
+  for item in json.parse(admin.get("/repairs").body).at("items").items() {
+    var path = List<Place>()
+    for step in item.at("path").items() { path.push(drawn_storms.place_in(step)) }
+    repairs.push(Repair { id: item.at("id").int(), open: item.at("open").int(), path })
+  }
+
+  repairs
+}
+
+fn Model.check(self, admin: TestClient) {
+  (open, repairs) = (listed_ids(admin), listed_repairs(admin))
+  expect open == @alerts.filter(alert => alert.state is :open).map(alert => alert.id)
+  expect repairs == @repairs()
+
+  // These hold whatever the model takes a repair to be.
+  expect repairs.flat_map(repair => listed_ids(admin, "?repair={repair.id}")).sorted()
+    == open.sorted()
+  expect not @alerts.any(alert => alert.state is :set_aside(_) and @tree.has(alert.place.hub))
+}
+
+// Trees are deep, and a hub is likelier to come back than its devices.
+fn Bench.break_or_mend(edit self, edit rng: random.Rng) {
+  hub = 1 + rng.below(bench.hub_count - 1)
+  match rng.below(8) {
+    0 | 1 => @reset(rng.below(2) * hub)
+    2 => @unplug(hub)
+    3 => @plug_some(edit rng, 4)
+    4 => @plug_some(edit rng, 60)
+    else => @plug(hub, rng.below(hub), 1 + rng.below(bench.port_count))
+  }
+}
+
+fn Model.acknowledge_one(edit self, edit rng: random.Rng, admin: TestClient) {
+  id = rng.choice(@alerts.first_items(12))?.id else return
+  expect listed_ids(admin, "?show=all&repair={id}") == @repair(id).map(alert => alert.id)
+  if rng.below(3) > 0 { return @acknowledge_repair_on(admin, id) }
+
+  expect admin.post("/alerts/{id}/acknowledge", "").status() == 200
+  for edit alert in @alerts {
+    if alert.id == id and alert.state is not :returned { alert.state = :closed }
+  }
+}
+
+fn Model.acknowledge_repair_on(edit self, admin: TestClient, id: Int) {
+  reply = admin.post("/repairs/{id}/acknowledge", "")
+  match @acknowledge_repair(id) {
+    some(count) => expect reply.int_at("acknowledged") == count
+    none => expect reply.status() == 404
+  }
+}
+
+test "repairs split, merge, close and open again as the rules say" (seed: Seed) {
+  set_time_limit(5m)
+  lab.with_setting("SETTLE_TIME=1s", () => {
+    admin = lab.log_in("admin")
+    agent = drawn_storms.add_host(admin, "bench-1")
+    var rng = random.new(u64(seed)), real = Bench { agent: :reports_every_reset }, model = Model {}
+    var told = 0
+    for hub in 1..bench.hub_count { real.plug(hub, hub - 1, 1) }
+    real.plug_some(edit rng, 60)
+    for _ in 0..40 {
+      drawn_storms.upload(agent, real.sent[told..])
+      told = real.sent.size
+      model.see_tree(drawn_storms.tree_of(admin, 1))
+      wait(3s)
+      model.see_new_alerts(admin)
+      model.check(admin)
+
+      if rng.below(2) == 0 { model.acknowledge_one(edit rng, admin) }
+      for repair in model.repairs() {
+        if repair.open > 1 and rng.below(3) > 0 { model.acknowledge_repair_on(admin, repair.id) }
+      }
+
+      for _ in 0..=rng.below(2) { real.break_or_mend(edit rng) }
+    }
+  })
+}
