@@ -1,6 +1,6 @@
 #!/usr/bin/env python3
-# Checks that no upload holds a core for so long that its server says it's down, all through
-# test/load.py and on hosts of other shapes. It takes over a minute. After `stet build`, run:
+# Checks that no request holds a core for so long that its server says it's down, all through
+# the scripts in test/ and on hosts of other shapes. It takes minutes. After `stet build`, run:
 #
 #     DATA=$(mktemp -d) PORT=8080 PROGRAM=tmp/main kit/bin/with-database slow/stalls.py
 import contextlib
@@ -12,7 +12,8 @@ from concurrent.futures import ThreadPoolExecutor
 
 sys.dont_write_bytecode = True
 sys.path.insert(0, str(pathlib.Path(__file__).resolve().parent.parent / "test"))
-from load import PORTS, add_host, call, ok, on, open_alerts, run_all, send_in_parts, timed, tree, two_servers
+from load import PORTS, add_host, call, ok, on, open_alerts, run_all, send_in_parts, timed, tree, two_servers, wait_until
+from repairs import LONGEST_CHAIN, break_chain, has_alerts, run_repairs
 
 
 @contextlib.contextmanager
@@ -78,9 +79,21 @@ def endless_storm(admin):
     assert len(open_alerts(admin, f"host_id={host_id}")) == len(links) - 1
 
 
+def crowd_of_technicians(admin):
+    """They all list the repairs at once, and each path is on another full host."""
+    with ThreadPoolExecutor(2) as pool:
+        hosts = list(pool.map(lambda i: break_chain(admin, f"full-{i}", LONGEST_CHAIN, len(LONGEST_CHAIN) - 2), range(30)))
+    wait_until(lambda: all(has_alerts(admin, host_id) for host_id, _ in hosts))
+    with ThreadPoolExecutor(12) as pool:
+        pages = list(pool.map(lambda _: ok("GET", "/repairs?limit=30", admin, None, PORTS[0]), range(12)))
+    assert all([len(repair["path"]) for repair in page["items"]] == [16] * 30 for page in pages)
+
+
 with two_servers() as admin, staying_healthy():
     run_all(admin)
     timed("the widest host", lambda: flickering_host(admin, 39, 255, is_large=True))
     timed("1,000 hubs of 9 ports", lambda: flickering_host(admin, 1_000, 9, is_large=True))
     timed("the largest host with no limit on resets", lambda: flickering_host(admin, 667, 1, is_large=False))
     timed("a storm that never settles", lambda: endless_storm(admin))
+    run_repairs(admin)
+    timed("12 lists of repairs on 30 full hosts", lambda: crowd_of_technicians(admin))

@@ -17,7 +17,8 @@ import ./storage
 import ./tree
 
 pub fn add_routes(edit router: http.Router<Text>) {
-  router.query("GET /repairs", list_repairs)
+  // A page may need the trees of 100 hosts. Other requests get their turns as each one is loaded.
+  router.with(http.Options { cpu: 30s }, group => group.query("GET /repairs", list_repairs))
   router.change("POST /repairs/:id/acknowledge", acknowledge)
 }
 

@@ -8,6 +8,9 @@ from concurrent.futures import ThreadPoolExecutor
 sys.dont_write_bytecode = True
 from load import PORTS, add_host, call, ok, on, open_alerts, timed, two_servers, wait_until
 
+# A host has rows for no more hubs in a chain, and their names are the longest.
+LONGEST_CHAIN = [f"{i:0128}" for i in range(6_667)]
+
 
 def quickly(name, *arguments):
     began = time.monotonic()
@@ -20,9 +23,9 @@ def has_alerts(admin, host_id):
     return bool(ok("GET", f"/alerts?host_id={host_id}&limit=1", admin)["items"])
 
 
-def break_chain(admin, names, last):
+def break_chain(admin, host_name, names, last):
     """Adds a host with a chain of hubs, which loses all that are below names[last]."""
-    host_id, key = add_host(admin, f"chain-{len(names)}")
+    host_id, key = add_host(admin, host_name)
     for start in range(0, len(names), 500):
         part = range(start, min(start + 500, len(names)))
         hubs = [{"hub": names[i], "ports": 1, "is_root": i == 0} for i in part]
@@ -76,13 +79,12 @@ def race(admin, host_id, key):
 
 
 def run_repairs(admin):
-    # The second is the longest chain that a host has rows for, with the longest names.
-    chains = [(["root"] + [f"h{i}" for i in range(1, 5_001)], 2_000), ([f"{i:0128}" for i in range(6_667)], 0)]
     benches = [break_bench(admin, f"racing-{i}") for i in range(40)]
     with ThreadPoolExecutor(4) as pool:
         timed("40 races", lambda: list(pool.map(lambda bench: race(admin, *bench), benches)))
 
-    hosts = [break_chain(admin, *chain) for chain in chains]
+    chains = [(["root"] + [f"h{i}" for i in range(1, 5_001)], 2_000), (LONGEST_CHAIN, 0)]
+    hosts = [break_chain(admin, f"chain-{i}", *chain) for i, chain in enumerate(chains)]
     for host, chain in zip(hosts, chains):
         mend_chain(admin, *host, *chain)
 
