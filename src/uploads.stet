@@ -37,6 +37,13 @@ fn upload(agent: Agent, edit tx: Tx, sent: Upload) -> Receipt {
     }
   }
 
+  // Which alerts open again depends on the ones that this upload has closed.
+  claim if succeeds {
+    any changes.between(_, _) returned made { repairs.reopen(_, _, made) returned _ }
+  }
+
+  claim before repairs.reopen(_, host, made) { storms.follow(_, host, made, _) returned _ }
+
   host = access.host_of_agent(edit tx, agent)
   (receipt, made, current) = storage.update(edit tx, host, known => {
     limit_resets(known, sent)
