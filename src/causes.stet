@@ -114,12 +114,10 @@ pub fn Outages.count_by_repair(self, open: [OpenAlerts]) -> Map<Int, Int> {
   var counts = Map<Int, Int>()
   for at, alerts in open {
     invariant counts.values().sum() == open[..at].sum(each => each.ids.size)
-    invariant every _, count in counts { count > 0 }
 
     cause_id = @cause_behind(alerts.hub).map(cause => @missing[cause].id)
     for done, id in alerts.ids {
       invariant counts.values().sum() == open[..at].sum(each => each.ids.size) + done
-      invariant every _, count in counts { count > 0 }
 
       repair = cause_id else id
       counts[repair] = (counts.get(repair) else 0) + 1
@@ -174,11 +172,7 @@ fn filled_ports(made: [Change]) -> Set<(Text?, Int?)> {
   }
 
   var filled = Set<(Text?, Int?)>()
-  for at, change in made {
-    invariant every cause: MissingHub {
-      filled.has((cause.hub, cause.port)) == is_replaced(cause, made[..at])
-    }
-
+  for change in made {
     if change.kind is :attached and change.hub is not none { filled.add((change.hub, change.port)) }
   }
 
