@@ -2,7 +2,8 @@
 
 ## Open questions about the spec
 
-- **Should alerts be set aside if their dead hub has been replaced already?** They are here, and they open again whenever a device is next attached on that port, even the same replacement after a flicker.
+- **Should clearing take an alert that's only set aside?** Not here, though it has an `acknowledged_at`. It has to open again if its hub returns without its device, or that loss would never be reported (rules 5, 11 and 13). So it stays, and so do the alerts of its cause and of the hubs between, which say when it opens. On a retired host nothing can open again, so they're all cleared.
+- **Should clearing take a missing hub's acknowledged alert while open alerts are behind it?** It does here, as for any that was acknowledged. Those stay open, but their repair splits, and the parts have no path until their hub is back.
 
 ## Rules that must always hold
 
@@ -20,6 +21,8 @@
 12. Every open alert is in exactly one listed repair.
 13. No alert stays set aside once its hub is back in the tree, even if the acknowledgement and the upload arrive together.
 14. Acknowledging a repair closes nothing outside it, and reopening never gives a device a second alert.
+15. Clearing takes nothing from its `before` or later, and nothing of another host's. Open alerts and the tree stay, and an id is never used again.
+16. Nothing is cleared unless an admin asks, and gives their own password.
 
 ## Other rules
 
@@ -38,14 +41,16 @@
 - A malformed message gets its whole upload a 400, and nothing in it is applied.
 - A host may have 20,000 hubs, reported ports and remembered devices in all, not counting the devices that their own hub's reset took. An upload that would pass that gets 409 `host_full`. A hub's reset frees its ports and the devices last seen on them.
 - A hub is never forgotten, since its old news would no longer be stale. So a host that sees thousands of different hubs fills up for good.
-- The history has each upload's net change, timed by its arrival. So a device that comes and goes in one upload isn't in it. Nothing in it is ever deleted.
+- The history has each upload's net change, timed by its arrival. So a device that comes and goes in one upload isn't in it. An entry stays until an admin clears it.
 - A storm begins when a reset arrives, and settles once `SETTLE_TIME` has passed with no further reset on that host.
 - When a storm settles, a device that's out of the tree gets an alert if it left during the storm, or up to `SETTLE_TIME` before. So does one that left earlier along with its hub, if that hub is back or gets an alert too. Any other counts as unplugged on purpose. So a port that's reported empty after a storm has settled raises no alert, unless its hub leaves or another storm begins within `SETTLE_TIME`.
 - Only an upload's net change counts for alerts and repairs. A device that one upload brings back and takes away again hasn't returned, and one that it takes away and puts back on the same port hasn't been attached.
 - An alert is listed for technicians, and logged, as is its reopening. It isn't sent anywhere.
 - A missing device whose hub is missing too, but has no alert, is a repair of its own, with an empty path.
 - An alert stays set aside under the cause that it was acknowledged with, even if a hub further up then goes missing, is acknowledged or returns.
-- An alert that's set aside keeps that `acknowledged_at` and `acknowledged_by` if its device returns, or if it's then acknowledged by itself.
+- Alerts are set aside even if their dead hub has been replaced already. They open again whenever a device is next attached on that port, even the same replacement after a flicker.
+- An alert that's set aside keeps that `acknowledged_at` and `acknowledged_by` if its device returns, or if it's then acknowledged by itself. It can then be cleared, and clearing goes by that time.
+- A device whose alert was cleared while it's missing gets no other, unless it returns and is lost again.
 - Retiring a host ends its storm with no alerts, and frees its name. Alerts and repairs that it already has stay open until they're acknowledged.
 - Technicians whom an admin adds aren't admins. To add another admin, start the server with a new `ADMIN_NAME`.
 - Only another admin can remove an admin, and has to give their own password. The removed account's sessions end at once. The hosts' keys that it issued still work, the alerts that it acknowledged stay so, and its `ADMIN_NAME` doesn't bring it back.
