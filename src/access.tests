@@ -16,6 +16,7 @@ fn set_up(name: Str) -> Customer {
   wait(62s)
   repair = technician.get("/repairs").int_at("items.0.id")
   expect technician.post("/repairs/{repair}/acknowledge", "").status() == 200
+  expect lab.clear(admin, 1, "2020-01-01T00:00:00.000Z").status() == 200
   Customer {
     people: [technician, agent],
     staff: [admin],

@@ -17,6 +17,11 @@ pub fn record(edit tx: Tx, host: HostAccess, made: [Change]) {
   _ = tx.insert_all(access.changes(host), made)
 }
 
+// Deletes the entries from earlier than `before`, and returns their count.
+pub fn clear(edit tx: Tx, host: HostAccess, before: Moment) -> Int {
+  tx.execute_and_count("delete from {access.changes(host)} where at < {before}")
+}
+
 data Entry is Json, Row {
   id: Int,
   at: Moment,

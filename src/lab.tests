@@ -43,6 +43,10 @@ pub fn ask_for_key(client: TestClient, host_id: Int, password: Str = "admin's pa
   client.post("/hosts/{host_id}/key", json.object().put("password", password).finish())
 }
 
+pub fn clear(client: TestClient, host_id: Int, before: Str, password: Str = "admin's password") -> Reply {
+  client.post("/hosts/{host_id}/clear", json.object().put("password", password).put("before", before).finish())
+}
+
 pub fn new_agent(admin: TestClient, host_id: Int) -> TestClient {
   key = ask_for_key(admin, host_id).text_at("key")
   as_user("agent {host_id}").with_header("authorization", "Bearer {key}")

@@ -13,6 +13,7 @@ import server/session
 import server/session_sql
 import ./access
 import ./alerts
+import ./clearing
 import ./database
 import ./storage
 import ./storms
@@ -39,6 +40,7 @@ fn add_routes(edit router: http.Router<Text>) {
   history.add_routes(edit router)
   alerts.add_routes(edit router)
   repairs.add_routes(edit router)
+  clearing.add_routes(edit router)
   router.background(storms.run)
   router.health("/healthz", () => true)
 }
