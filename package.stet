@@ -19,7 +19,7 @@ limits src/main.stet
   only src/technicians may use members.allowed_by_app
 
   // Only the route that takes an admin's password can clear anything.
-  only src/clearing may use src/history.clear
+  only src/clearing may use src/history.clear, src/alerts.clear
 
   // An Agent has a Technician's type, so the agents' route mustn't be able to pass one as the other.
   only src/access, src/alerts, src/clearing, src/history, src/hosts, src/repairs, src/trees may use src/access.host_for_technician, src/access.all_hosts, src/access.all_alerts

@@ -6,7 +6,7 @@ import server/db { Page, Tx }
 import server/http
 import server/owned
 import server/verbs { Verbs }
-import ./access { Technician }
+import ./access { Alerts, HostAccess, Technician }
 import ./repairs
 
 pub fn add_routes(edit router: http.Router<Text>) {
@@ -55,4 +55,13 @@ fn acknowledge(technician: Technician, edit tx: Tx, id: Int) -> Alert {
       acknowledged_by = coalesce(acknowledged_by, {technician.id}), set_aside_under = null
     where id = {id} returning *
     """))
+}
+
+// Deletes the alerts that were finished with earlier than `before`, unless they're `kept`, and
+// returns their count. `least` skips a null, and is null for an open alert.
+pub fn clear(edit tx: Tx, host: HostAccess, before: Moment, kept: sql.Where<Alerts>) -> Int {
+  tx.execute_and_count("""
+    delete from {access.alerts(host)}
+    where least(returned_at, acknowledged_at) < {before} and not ({kept})
+    """)
 }

@@ -179,6 +179,23 @@ fn filled_ports(made: [Change]) -> Set<(Text?, Int?)> {
   filled
 }
 
+// Returns the hubs whose return would open some of them again. Those are their causes, and the hubs
+// between.
+pub fn Outages.awaited_hubs(self, set_aside: [SetAside]) -> List<Text> {
+  var pending = copy set_aside, seen = Set<(Text, Int)>(), awaited = Set<Text>()
+  while pending.pop() is some(SetAside { hub, cause_id }) {
+    if seen.has((hub, cause_id)) { continue }
+    seen.add((hub, cause_id))
+    alert = @missing.get(hub) else continue
+    awaited.add(hub)
+    if alert.id != cause_id and alert.hub is some(above) {
+      pending.push(SetAside { hub: above, cause_id })
+    }
+  }
+
+  awaited.keys()
+}
+
 // ## What's behind what, for the proofs
 
 // Whether an alert on `hub` is behind `top`, with up to `steps` others between them.

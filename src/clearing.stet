@@ -1,14 +1,17 @@
 // Lets an admin clear a host's old records.
 import error
 import json { Json }
+import sql
 import server/account
 import server/db { Tx }
 import server/http
 import server/members
 import server/row
 import server/verbs { Verbs }
-import ./access { Admin }
+import ./access { Admin, Alerts, HostAccess }
+import ./alerts
 import ./history
+import ./repairs
 
 pub fn add_routes(edit router: http.Router<Text>) {
   router.with(
@@ -19,7 +22,7 @@ pub fn add_routes(edit router: http.Router<Text>) {
 
 data ClearRequest is Json { password: account.Password, before: Moment }
 data Confirmed { host_id: Int, before: Moment }
-data Cleared is Json { history: Int }
+data Cleared is Json { history: Int, alerts: Int }
 
 // This can't be undone, so a stolen session mustn't be enough.
 fn confirm_admin(
@@ -40,9 +43,24 @@ fn clear_host(admin: Admin, edit tx: Tx, asked: Confirmed) -> Cleared {
   }
 
   host = access.host_for_technician(edit tx, admin.technician, asked.host_id)
-  cleared = Cleared { history: history.clear(edit tx, host, asked.before) }
+  kept = alerts_to_keep(edit tx, admin, host, asked.host_id)
+  cleared = Cleared {
+    history: history.clear(edit tx, host, asked.before),
+    alerts: alerts.clear(edit tx, host, asked.before, kept),
+  }
+
   tx.log_after_commit(
-    "admin {admin.technician.id} cleared host {host.id} up to {asked.before}: history {cleared.history}"
+    "admin {admin.technician.id} cleared host {host.id}: history {cleared.history}, alerts {cleared.alerts}"
   )
   cleared
+}
+
+// An alert that's set aside isn't finished with while an upload could open it again.
+fn alerts_to_keep(edit tx: Tx, admin: Admin, host: HostAccess, id: Int) -> sql.Where<Alerts> {
+  is_retired = row.required(
+    tx.one<Bool>(
+      "select retired_at is not null from {access.all_hosts(admin.technician)} where id = {id}"
+    )
+  )
+  if is_retired { "false" } else { repairs.needed_to_reopen(edit tx, host) }
 }

@@ -1,8 +1,12 @@
 import keys { KeyChecks }
 import time
 import server/scenarios { TestClient, anonymous, checkpoint, kill, start, wait }
-import ./broken_host { add_broken_host, settle, upload, with_server }
+import ./broken_host {
+  acknowledge_alone, add_broken_host, bring_back_a, close_repair, id_of, listed, settle, upload,
+  with_server,
+}
 import ./lab { on }
+import ./messages { Reset }
 
 with scenarios
 with Keys, KeyChecks = lab.database_keys()
@@ -15,15 +19,19 @@ fn note_time() -> Text {
   noted
 }
 
-// Returns the count of history entries that it cleared.
-fn clear(admin: TestClient, before: Str, host_id: Int = 1) -> Int {
+// Returns the counts of history entries and of alerts that it cleared.
+fn clear(admin: TestClient, before: Str, host_id: Int = 1) -> (Int, Int) {
   reply = lab.clear(admin, host_id, before)
   expect reply.status() == 200
-  reply.int_at("history")
+  (reply.int_at("history"), reply.int_at("alerts"))
 }
 
 fn entries(admin: TestClient, host_id: Int = 1) -> Int {
   admin.get("/hosts/{host_id}/history").int_at("items.size")
+}
+
+fn all_alerts(admin: TestClient, host_id: Int = 1) -> Text {
+  lab.alerted(admin, "?show=all&host_id={host_id}")
 }
 
 test "clearing takes the history that's earlier than the time, and none that's at it" {
@@ -32,12 +40,12 @@ test "clearing takes the history that's earlier than the time, and none that's a
     _ = add_broken_host(admin)
     later = admin.get("/hosts/1/history?limit=7")
     at = later.text_at("items.0.at")
-    expect clear(admin, at) == 8
+    expect clear(admin, at) == (8, 0)
     expect admin.get("/hosts/1/history").json_at("items") == later.json_at("items")
-    expect clear(admin, at) == 0
+    expect clear(admin, at) == (0, 0)
 
     just_after = (time.parse(at) else panic("`at` is a time")) + 1us
-    expect clear(admin, "{just_after}") == 7
+    expect clear(admin, "{just_after}") == (7, 0)
   })
 }
 
@@ -47,7 +55,7 @@ test "the tree and the open alerts stay, even after a restart, and no entry's id
     agent = add_broken_host(admin)
     last_id = admin.get("/hosts/1/history").int_at("items.0.id")
     alerts = admin.get("/alerts").body
-    expect clear(admin, note_time()) == 15
+    expect clear(admin, note_time()) == (15, 0)
     for _ in 0..2 {
       expect entries(admin) == 0 and lab.devices(admin) == "root b phone"
       expect lab.alerted(admin) == "probe disk cam c a" and admin.get("/alerts").body == alerts
@@ -64,6 +72,7 @@ test "a call that's refused clears nothing" {
   with_server(() => {
     admin = lab.log_in("admin")
     (ann, agent) = (lab.add_technician(admin, "ann"), add_broken_host(admin))
+    acknowledge_alone(admin, "cam")
     (now, since) = (note_time(), checkpoint())
     for client in [anonymous(), agent] { expect lab.clear(client, 1, now).status() == 401 }
     expect lab.clear(ann, 1, now, "ann's password").status() == 403
@@ -87,7 +96,8 @@ test "a call that's refused clears nothing" {
     }
 
     expect lab.clear(admin, 999_999, now).status() == 404
-    expect entries(admin) == 15 and not since.was_logged("cleared")
+    expect entries(admin) == 15 and all_alerts(admin) == "probe disk cam c a"
+    expect not since.was_logged("cleared")
   })
 }
 
@@ -96,7 +106,179 @@ test "a time long ago clears nothing" {
     admin = lab.log_in("admin")
     _ = add_broken_host(admin)
     for before in ["1969-12-31T23:59:59.999Z", "0001-01-01T00:00:00Z", "0000-01-01T00:00:00Z"] {
-      expect clear(admin, before) == 0
+      expect clear(admin, before) == (0, 0)
     }
+  })
+}
+
+// ## Alerts
+
+test "an alert is cleared by when its device returned, and not by when it was raised" {
+  with_server(() => {
+    admin = lab.log_in("admin")
+    agent = add_broken_host(admin)
+    (disk, before_return) = (id_of(admin, "disk"), note_time())
+    upload(
+      agent,
+      [Reset { hub: "a", generation: 1 }, Reset { hub: "c", generation: 1 }],
+      [
+        on("root", 1, "a", 10, generation: 1),
+        on("a", 1, "disk", 11, generation: 1),
+        on("a", 2, "c", 12, generation: 1),
+        on("c", 1, "probe", 13, generation: 1),
+      ],
+    )
+    settle()
+    expect clear(admin, before_return) == (15, 0)
+    expect clear(admin, admin.get("/alerts?show=all").text_at("items.0.returned_at")) == (0, 0)
+
+    since = checkpoint()
+    expect clear(admin, note_time()) == (6, 4)
+    admin_id = admin.get("/technicians").text_at("items.0.id")
+    expect since.was_logged("admin {admin_id} cleared host 1: history 6, alerts 4")
+    expect all_alerts(admin) == "cam"
+    for list in ["alerts", "repairs"] {
+      expect admin.post("/{list}/{disk}/acknowledge", "").status() == 404
+    }
+  })
+}
+
+test "an alert is cleared by its acknowledgement or its device's return, whichever came first" {
+  with_server(() => {
+    admin = lab.log_in("admin")
+    agent = add_broken_host(admin)
+    return_cam: List<messages.Notification> = [on("b", 2, "cam", 10, generation: 1)]
+    is_return_first = each(false, true)
+    if is_return_first { upload(agent, [], return_cam) } else { acknowledge_alone(admin, "cam") }
+    noted = note_time()
+    if is_return_first { acknowledge_alone(admin, "cam") } else { upload(agent, [], return_cam) }
+    settle()
+
+    expect clear(admin, noted) == (if is_return_first { 16 } else { 15 }, 1)
+    expect lab.column(admin.get("/hosts/1/history"), "items", "device")
+      == if is_return_first { "" } else { "cam" }
+    expect all_alerts(admin) == "probe disk c a"
+  })
+}
+
+test "a retired host is cleared, and another host keeps all that it has" {
+  with_server(() => {
+    admin = lab.log_in("admin")
+    for name in ["bench-1", "bench-2"] { _ = add_broken_host(admin, name) }
+    for host_id in [1, 2] {
+      expect admin.post("/alerts/{id_of(admin, "cam", host_id)}/acknowledge", "").status() == 200
+    }
+
+    expect admin.post("/hosts/1/retire", "").status() == 200
+    expect clear(admin, note_time()) == (15, 1)
+    expect entries(admin, 2) == 15 and all_alerts(admin, 2) == "probe disk cam c a"
+  })
+}
+
+test "a device whose alert was cleared gets another only if it's lost again, with a new id" {
+  with_server(() => {
+    admin = lab.log_in("admin")
+    agent = add_broken_host(admin)
+    last_id = id_of(admin, "probe")
+    for device in ["probe", "cam"] { acknowledge_alone(admin, device) }
+    expect clear(admin, note_time()) == (15, 2)
+
+    upload(agent, [Reset { hub: "b", generation: 2 }], [on("b", 1, "phone", 10, generation: 2)])
+    settle()
+    expect all_alerts(admin) == "disk c a"
+
+    upload(agent, [], [on("b", 2, "cam", 11, generation: 2)])
+    upload(agent, [Reset { hub: "b", generation: 3 }], [on("b", 1, "phone", 12, generation: 3)])
+    settle()
+    expect all_alerts(admin) == "cam disk c a" and id_of(admin, "cam") > last_id
+  })
+}
+
+test "clearing during a storm loses none of its alerts" {
+  with_server(() => {
+    admin = lab.log_in("admin")
+    _ = lab.reset(add_broken_host(admin), "b", 2)
+    wait(10ms)
+    expect clear(admin, "{Clock.now()}") == (17, 0) and all_alerts(admin) == "probe disk cam c a"
+    settle()
+    expect lab.alerted(admin) == "phone probe disk cam c a"
+  })
+}
+
+// ## Repairs
+
+test "the open alerts behind a hub whose alert was cleared are still in repairs" {
+  with_server(() => {
+    admin = lab.log_in("admin")
+    _ = add_broken_host(admin)
+    acknowledge_alone(admin, "a")
+    expect clear(admin, note_time()) == (15, 1)
+    expect listed(admin) == ["disk 1", "cam 1 root/2 b/2", "c 2"]
+  })
+}
+
+test "what's set aside stays, and opens again just when its hub is back or replaced" {
+  with_server(() => {
+    admin = lab.log_in("admin")
+    agent = add_broken_host(admin)
+    expect close_repair(admin, "a") == 4 and close_repair(admin, "cam") == 1
+    expect clear(admin, note_time()) == (15, 1) and all_alerts(admin) == "probe disk c a"
+
+    upload(agent, [], [on("b", 3, "mouse", 10, generation: 1)])
+    expect lab.alerted(admin) == ""
+    upload(agent, [], [on("root", 1, each("a", "spare"), 11, generation: 1)])
+    expect lab.alerted(admin) == "probe disk c"
+    expect clear(admin, note_time()) == (2, 1) and all_alerts(admin) == "probe disk c"
+  })
+}
+
+test "a hub's alert that's closed for good stays only while one that's set aside waits for it" {
+  with_server(() => {
+    admin = lab.log_in("admin")
+    agent = add_broken_host(admin)
+    expect close_repair(admin, "a") == 4
+    for device in ["c", "disk"] { acknowledge_alone(admin, device) }
+    expect clear(admin, note_time()) == (15, 1) and all_alerts(admin) == "probe cam c a"
+    upload(agent, [], [on("b", 3, "mouse", 10, generation: 1)])
+    expect lab.alerted(admin) == "cam"
+
+    acknowledge_alone(admin, "probe")
+    expect clear(admin, note_time()) == (1, 3) and all_alerts(admin) == "cam"
+  })
+}
+
+test "a hub's alert is cleared if it's above the cause that the others wait for" {
+  with_server(() => {
+    admin = lab.log_in("admin")
+    agent = add_broken_host(admin)
+    bring_back_a(agent)
+    expect close_repair(admin, "c") == 2
+    _ = lab.reset(agent, "root", 2)
+    settle()
+    acknowledge_alone(admin, "a")
+    expect clear(admin, note_time()).1 == 2 and all_alerts(admin) == "phone b probe disk cam c"
+
+    upload(agent, [], [on("root", 3, "mouse", 11, generation: 2)])
+    expect lab.alerted(admin) == "phone b disk cam"
+    upload(
+      agent,
+      [],
+      [on("root", 1, "a", 12, generation: 2), on("a", 2, "spare", 13, generation: 1)],
+    )
+    expect lab.alerted(admin) == "phone b probe disk cam"
+  })
+}
+
+test "what's set aside is cleared once it can't open again" {
+  with_server(() => {
+    admin = lab.log_in("admin")
+    agent = add_broken_host(admin)
+    expect close_repair(admin, "a") == 4
+    noted = note_time()
+    upload(agent, [], [on("b", 3, "disk", 10, generation: 1)])
+    expect clear(admin, noted) == (15, 1) and all_alerts(admin) == "probe cam c a"
+
+    expect admin.post("/hosts/1/retire", "").status() == 200
+    expect clear(admin, noted) == (0, 3) and all_alerts(admin) == "cam"
   })
 }

@@ -96,11 +96,7 @@ fn acknowledge(technician: Technician, edit tx: Tx, id: Int) -> Closed {
 pub fn reopen(edit tx: Tx, host: HostAccess, made: [Change]) {
   if not made.any(change => change.kind is :attached) { return }
 
-  waiting = access.alerts(host).where("returned_at is null and set_aside_under is not null")
-  set_aside = tx.all<SetAside>("""
-    select distinct hub, set_aside_under as cause_id from {waiting}
-    where hub is not null and set_aside_under is not null
-    """)
+  set_aside = load_set_aside(edit tx, host)
   if set_aside.is_empty() { return }
 
   due = load_outages(edit tx, access.alerts(host).read_only()).due_to_reopen(set_aside, made)
@@ -109,11 +105,35 @@ pub fn reopen(edit tx: Tx, host: HostAccess, made: [Change]) {
   // See load_outages for the `is true`.
   (hubs, cause_ids) = (due.map(alerts => alerts.hub), due.map(alerts => alerts.cause_id))
   count = tx.execute_and_count("""
-    update {waiting} set acknowledged_at = null, acknowledged_by = null, set_aside_under = null
+    update {waiting(host)}
+    set acknowledged_at = null, acknowledged_by = null, set_aside_under = null
     where ((hub, set_aside_under) in (select * from unnest({hubs}::text[], {cause_ids}::bigint[])))
       is true
     """)
   tx.log_after_commit("alerts that were set aside on host {host.id} are open again: {count}")
+}
+
+// Returns the condition that picks the alerts which are set aside, and those that `reopen` goes by.
+pub fn needed_to_reopen(edit tx: Tx, host: HostAccess) -> sql.Where<Alerts> {
+  set_aside = load_set_aside(edit tx, host)
+  if set_aside.is_empty() { return "false" }
+
+  hubs = load_outages(edit tx, access.alerts(host).read_only()).awaited_hubs(set_aside)
+  """
+    returned_at is null
+      and (set_aside_under is not null or device in (select unnest({hubs}::text[])))
+    """
+}
+
+fn waiting(host: HostAccess) -> sql.Writable<Alerts> {
+  access.alerts(host).where("returned_at is null and set_aside_under is not null")
+}
+
+fn load_set_aside(edit tx: Tx, host: HostAccess) -> List<SetAside> {
+  tx.all<SetAside>("""
+    select distinct hub, set_aside_under as cause_id from {waiting(host)}
+    where hub is not null and set_aside_under is not null
+    """)
 }
 
 // `alerts` are one host's.
