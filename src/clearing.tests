@@ -1,4 +1,5 @@
 import keys { KeyChecks }
+import tasks
 import time
 import server/scenarios { TestClient, anonymous, checkpoint, kill, start, wait }
 import ./broken_host {
@@ -280,5 +281,50 @@ test "what's set aside is cleared once it can't open again" {
 
     expect admin.post("/hosts/1/retire", "").status() == 200
     expect clear(admin, noted) == (0, 3) and all_alerts(admin) == "cam"
+  })
+}
+
+// ## Faults and races
+
+test "a fault clears both the history and the alerts, or neither" {
+  set_time_limit(5m)
+  with_server(() => {
+    admin = lab.log_in("admin")
+    _ = add_broken_host(admin)
+    acknowledge_alone(admin, "cam")
+    now = note_time()
+    reply = simulate(() => lab.clear(admin, 1, now))
+    expect scenarios.becomes_true(2m, () => admin.get("/alerts").end is :status(200))
+    if entries(admin) == 0 {
+      expect all_alerts(admin) == "probe disk c a"
+    } else {
+      expect entries(admin) == 15 and all_alerts(admin) == "probe disk cam c a"
+      expect reply.end is not :status(200)
+    }
+  })
+}
+
+test "two clearings that race with an upload count each record once, and leave what it did" {
+  set_time_limit(5m)
+  with_server(() => {
+    admin = lab.log_in("admin")
+    agent = add_broken_host(admin)
+    expect close_repair(admin, "a") == 4 and close_repair(admin, "cam") == 1
+    now = note_time()
+    replies = simulate(only: [], () => tasks.map_index(3, i => {
+      if i < 2 {
+        lab.clear(admin, 1, now)
+      } else {
+        lab.notify(agent, [on("root", 1, "a", 10, generation: 1)])
+      }
+    }))
+
+    expect replies.all(reply => reply.status() == 200)
+    expect replies[..2].sum(reply => reply.int_at("history")) == 15 and entries(admin) == 1
+    expect lab.alerted(admin) == "probe disk c"
+
+    // The hub's alert is left if both clearings came before its return.
+    cleared = replies[..2].sum(reply => reply.int_at("alerts"))
+    expect [(1, "probe disk c a"), (2, "probe disk c")].has((cleared, all_alerts(admin)))
   })
 }

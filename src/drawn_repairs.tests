@@ -1,5 +1,5 @@
-// Plays drawn storms, repairs and acknowledgements on the real server, beside a slow model of the
-// rules in README.md. The model takes the tree and each new alert from the server.
+// Plays drawn storms, repairs, acknowledgements and clearings on the real server, beside a slow
+// model of the rules in README.md. The model takes the tree and each new alert from the server.
 import json
 import keys { KeyChecks }
 import random
@@ -15,11 +15,13 @@ with Keys, KeyChecks = lab.database_keys()
 type Seed = Int where 0 <= it < 24
 
 type State = open | set_aside(Int) | closed | returned
-data Alert { id: Int, device: Text, place: Place, state: State }
+
+// `closed_in` is the round that closed it, unless it's open.
+data Alert { id: Int, device: Text, place: Place, state: State, closed_in: Int? = none }
 data Repair { id: Int, open: Int, path: List<Place> }
 
 // Its alerts are newest first.
-data Model { tree: Map<Text, Place> = Map(), alerts: List<Alert> = [] }
+data Model { tree: Map<Text, Place> = Map(), alerts: List<Alert> = [], last_id: Int = 0 }
 
 fn Model.missing(self) -> List<Alert> { @alerts.filter(alert => alert.state is not :returned) }
 
@@ -72,7 +74,8 @@ fn Model.see_tree(edit self, tree: Map<Text, Place>) {
 
   for at, alert in copy @alerts {
     :set_aside(id) = alert.state else continue
-    cause = @alerts.first_where(other => other.id == id) else panic("no alert is deleted")
+    cause = @alerts.first_where(other => other.id == id)
+      else panic("a cause that's waited for isn't cleared")
     if not @is_behind(alert, cause) or filled.has(cause.place) { @alerts[at].state = :open }
   }
 }
@@ -84,11 +87,38 @@ fn Model.see_new_alerts(edit self, admin: TestClient) {
   for item in page.at("items").items() {
     (id, device) = (item.at("id").int(), item.at("device").text())
     if @alerts.any(alert => alert.id == id) { continue }
-    expect not @missing().any(alert => alert.device == device)
+    expect id > @last_id and not @missing().any(alert => alert.device == device)
     new.push(Alert { id, device, place: drawn_storms.place_in(item), state: :open })
   }
 
   @alerts = new + @alerts
+  @last_id = new.first()?.id else @last_id
+}
+
+fn Model.note_closings(edit self, round: Int) {
+  for edit alert in @alerts {
+    alert.closed_in = if alert.state is :open { none } else { alert.closed_in else round }
+  }
+}
+
+// Whether it's set aside, or is the cause of one that is, or lies between the two.
+fn Model.is_needed(self, alert: Alert) -> Bool {
+  @alerts.any(waiting => {
+    :set_aside(id) = waiting.state else return false
+    is_in_its_repair =
+      alert.id == id or @alerts.any(cause => cause.id == id and @is_behind(alert, cause))
+    waiting == alert or (@is_behind(waiting, alert) and is_in_its_repair)
+  })
+}
+
+// Clears up to the start of a round, and returns how many alerts that takes.
+fn Model.clear(edit self, round: Int) -> Int {
+  cleared = @alerts.filter(alert => {
+    alert.closed_in is some(closed_in) and closed_in < round and not @is_needed(alert)
+  })
+
+  @alerts.retain(alert => not cleared.has(alert))
+  cleared.size
 }
 
 fn listed_ids(admin: TestClient, query: Str = "") -> List<Int> {
@@ -153,21 +183,28 @@ fn Model.acknowledge_repair_on(edit self, admin: TestClient, id: Int) {
   }
 }
 
-test "repairs split, merge, close and open again as the rules say" (seed: Seed) {
-  set_time_limit(5m)
+fn Model.clear_on(edit self, admin: TestClient, round: Int, began_at: Moment) {
+  expect lab.clear(admin, 1, "{began_at}").int_at("alerts") == @clear(round)
+  expect listed_ids(admin, "?show=all") == @alerts.map(alert => alert.id)
+}
+
+fn play(seed: Seed, has_clearings: Bool) {
   lab.with_setting("SETTLE_TIME=1s", () => {
     admin = lab.log_in("admin")
     agent = drawn_storms.add_host(admin, "bench-1")
     var rng = random.new(u64(seed)), real = Bench { agent: :reports_every_reset }, model = Model {}
-    var told = 0
+    var told = 0, starts = List<Moment>()
     for hub in 1..bench.hub_count { real.plug(hub, hub - 1, 1) }
     real.plug_some(edit rng, 60)
-    for _ in 0..40 {
+    for round in 0..40 {
+      starts.push(Clock.now())
+      wait(10ms)
       drawn_storms.upload(agent, real.sent[told..])
       told = real.sent.size
       model.see_tree(drawn_storms.tree_of(admin, 1))
       wait(3s)
       model.see_new_alerts(admin)
+      model.note_closings(round)
       model.check(admin)
 
       if rng.below(2) == 0 { model.acknowledge_one(edit rng, admin) }
@@ -175,7 +212,26 @@ test "repairs split, merge, close and open again as the rules say" (seed: Seed) 
         if repair.open > 1 and rng.below(3) > 0 { model.acknowledge_repair_on(admin, repair.id) }
       }
 
+      model.note_closings(round)
+      wait(10ms)
+      if has_clearings and rng.below(2) == 0 {
+        up_to = max(round + 1 - rng.below(3), 0)
+        model.clear_on(admin, up_to, if up_to > round { Clock.now() } else { starts[up_to] })
+      }
+
       for _ in 0..=rng.below(2) { real.break_or_mend(edit rng) }
     }
   })
+}
+
+test "repairs split, merge, close and open again as the rules say" (seed: Seed) {
+  set_time_limit(5m)
+  play(seed, has_clearings: false)
+}
+
+test "clearing takes just the alerts that the rules say, and the rest still open again" (
+  seed: Seed,
+) {
+  set_time_limit(5m)
+  play(seed, has_clearings: true)
 }
