@@ -12,6 +12,7 @@ from concurrent.futures import ThreadPoolExecutor
 
 sys.dont_write_bytecode = True
 sys.path.insert(0, str(pathlib.Path(__file__).resolve().parent.parent / "test"))
+from clearing import run_clearing
 from load import PORTS, add_host, call, ok, on, open_alerts, run_all, send_in_parts, timed, tree, two_servers, wait_until
 from repairs import LONGEST_CHAIN, break_chain, has_alerts, run_repairs
 
@@ -96,4 +97,5 @@ with two_servers() as admin, staying_healthy():
     timed("the largest host with no limit on resets", lambda: flickering_host(admin, 667, 1, is_large=False))
     timed("a storm that never settles", lambda: endless_storm(admin))
     run_repairs(admin)
+    run_clearing(admin)
     timed("12 lists of repairs on 30 full hosts", lambda: crowd_of_technicians(admin))
