@@ -182,15 +182,40 @@ fn filled_ports(made: [Change]) -> Set<(Text?, Int?)> {
 // Returns the hubs whose return would open some of them again. Those are their causes, and the hubs
 // between.
 pub fn Outages.awaited_hubs(self, set_aside: [SetAside]) -> List<Text> {
-  var pending = copy set_aside, seen = Set<(Text, Int)>(), awaited = Set<Text>()
-  while pending.pop() is some(SetAside { hub, cause_id }) {
-    if seen.has((hub, cause_id)) { continue }
-    seen.add((hub, cause_id))
-    alert = @missing.get(hub) else continue
-    awaited.add(hub)
-    if alert.id != cause_id and alert.hub is some(above) {
-      pending.push(SetAside { hub: above, cause_id })
+  // No hub is left out on the way up from an alert that's set aside to its cause.
+  claim every alerts in set_aside {
+    every hub: Text {
+      every steps: Int {
+        if is_on_way_up(@missing, alerts, hub, steps) { result.has(hub) }
+      }
     }
+  }
+
+  var pending = copy set_aside, seen = Set<SetAside>(), awaited = Set<Text>()
+  while pending.pop() is some(step) {
+    invariant every alerts in set_aside { seen.has(alerts) or pending.has(alerts) }
+    invariant every done in seen {
+      (not @missing.has(done.hub) or awaited.has(done.hub))
+        and (if step_up(@missing, done) is some(next) { seen.has(next) or pending.has(next) })
+    }
+
+    if seen.has(step) { continue }
+    seen.add(step)
+    alert = @missing.get(step.hub) else continue
+    awaited.add(step.hub)
+    if alert.id != step.cause_id and alert.hub is some(above) {
+      pending.push(SetAside { ..step, hub: above })
+    }
+  }
+
+  prove every alerts in set_aside {
+    every hub: Text {
+      every steps: Int {
+        if is_on_way_up(@missing, alerts, hub, steps) { awaited.has(hub) }
+      }
+    }
+  } by {
+    way_up_is_followed(@missing, seen, awaited, alerts, hub, steps)
   }
 
   awaited.keys()
@@ -255,5 +280,49 @@ pub proof fn what_is_behind_a_hub_is_in_its_repair(
 
   if hub != top and outages.missing[hub].hub is some(next) {
     what_is_behind_a_hub_is_in_its_repair(outages, next, top, steps - 1)
+  }
+}
+
+spec fn step_up(missing: Map<Text, MissingHub>, from: SetAside) -> SetAside? {
+  alert = try missing.get(from.hub)
+  if alert.id == from.cause_id { return none }
+  SetAside { hub: try alert.hub, cause_id: from.cause_id }
+}
+
+// Whether `hub` is missing, and is up to `steps` above those alerts' own hub, but not above their
+// cause.
+spec fn is_on_way_up(
+  missing: Map<Text, MissingHub>,
+  from: SetAside,
+  hub: Text,
+  steps: Int,
+) -> Bool {
+  decreases steps
+
+  (from.hub == hub and missing.has(hub))
+    or (steps > 0
+      and step_up(missing, from) is some(next)
+      and is_on_way_up(missing, next, hub, steps - 1))
+}
+
+proof fn way_up_is_followed(
+  missing: Map<Text, MissingHub>,
+  seen: Set<SetAside>,
+  awaited: Set<Text>,
+  from: SetAside,
+  hub: Text,
+  steps: Int,
+) {
+  require seen.has(from)
+  require every done in seen {
+    (not missing.has(done.hub) or awaited.has(done.hub))
+      and (if step_up(missing, done) is some(next) { seen.has(next) })
+  }
+
+  decreases steps
+  claim if is_on_way_up(missing, from, hub, steps) { awaited.has(hub) }
+
+  if steps > 0 and step_up(missing, from) is some(next) {
+    way_up_is_followed(missing, seen, awaited, next, hub, steps - 1)
   }
 }

@@ -20,18 +20,24 @@ pub fn add_routes(edit router: http.Router<Text>) {
   )
 }
 
-data ClearRequest is Json { password: account.Password, before: Moment }
-data Confirmed { host_id: Int, before: Moment }
+pub data ClearRequest is Json { password: account.Password, before: Moment }
+pub data Confirmed { host_id: Int, before: Moment }
 data Cleared is Json { history: Int, alerts: Int }
 
 // This can't be undone, so a stolen session mustn't be enough.
-fn confirm_admin(
+pub fn confirm_admin(
   admin: Admin,
   take _key: http.CallKey,
   request: http.Request,
   id: Int,
   sent: ClearRequest,
 ) -> Confirmed {
+  claim if succeeds {
+    any members.confirm_caller(_, by, given, _, _) returned _ {
+      by.id == admin.technician.id and identical(given, some(sent.password))
+    }
+  }
+
   members.confirm_caller(request, admin.technician, sent.password, access.accounts)
   Confirmed { host_id: id, before: sent.before }
 }

@@ -43,8 +43,16 @@ pub fn ask_for_key(client: TestClient, host_id: Int, password: Str = "admin's pa
   client.post("/hosts/{host_id}/key", json.object().put("password", password).finish())
 }
 
-pub fn clear(client: TestClient, host_id: Int, before: Str, password: Str = "admin's password") -> Reply {
-  client.post("/hosts/{host_id}/clear", json.object().put("password", password).put("before", before).finish())
+pub fn clear(
+  client: TestClient,
+  host_id: Int,
+  before: Str,
+  password: Str = "admin's password",
+) -> Reply {
+  client.post(
+    "/hosts/{host_id}/clear",
+    json.object().put("password", password).put("before", before).finish(),
+  )
 }
 
 pub fn new_agent(admin: TestClient, host_id: Int) -> TestClient {

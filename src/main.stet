@@ -29,6 +29,18 @@ claim before storage.update(_, host, _) inside db.change {
   any access.host_of_agent(_, _) returned own { identical(own, host) }
 }
 
+// Nothing is cleared but the host that an admin named with their password, up to the time they
+// gave.
+claim before history.clear(_, host, time) {
+  any clearing.confirm_admin(_, _, _, id, sent) returned _ {
+    sent.before == time and any access.host_for_technician(_, _, found_id) returned found {
+      found_id == id and identical(found, host)
+    }
+  }
+}
+
+claim before alerts.clear(_, host, time, _) { history.clear(_, host, time) returned _ }
+
 fn add_routes(edit router: http.Router<Text>) {
   // No write needs such a key, since sending one again can't do its work twice.
   router.ignore_idempotency_keys()
