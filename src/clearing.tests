@@ -6,6 +6,7 @@ import ./broken_host {
   acknowledge_alone, add_broken_host, bring_back_a, close_repair, id_of, listed, settle, upload,
   with_server,
 }
+import ./calm_host { reset_of }
 import ./lab { on }
 import ./messages { Reset }
 
@@ -215,6 +216,45 @@ test "the open alerts behind a hub whose alert was cleared are still in repairs"
     acknowledge_alone(admin, "a")
     expect clear(admin, note_time()) == (15, 1)
     expect listed(admin) == ["disk 1", "cam 1 root/2 b/2", "c 2"]
+  })
+}
+
+// Adds a host that has lost "a", with "disk", "c" and c's "probe".
+fn add_host_without_a(admin: TestClient) -> TestClient {
+  agent = calm_host.add(admin)
+  upload(agent, reset_of("root"), [
+    on("root", 2, "b", 8, generation: 1),
+    on("root", 3, "d", 9, generation: 1),
+    on("b", 1, "phone", 10),
+  ])
+  calm_host.settle()
+  expect lab.alerted(admin) == "probe disk c a"
+  agent
+}
+
+test "a repair stays whole when its hubs' alerts are acknowledged and the host is cleared" {
+  lab.with_server(() => {
+    admin = lab.log_in("admin")
+    agent = add_host_without_a(admin)
+    for device in ["a", "c"] { acknowledge_alone(admin, device) }
+    expect clear(admin, note_time()).1 == 0 and listed(admin) == ["a 2 root/1"]
+    expect close_repair(admin, "a") == 2 and clear(admin, note_time()).1 == 0
+
+    upload(agent, reset_of("a"), [on("root", 1, "a", 11, generation: 1)])
+    expect lab.alerted(admin) == "probe disk"
+  })
+}
+
+test "a hub's alert is cleared once no open alert is behind it, on a retired host too" {
+  lab.with_server(() => {
+    admin = lab.log_in("admin")
+    _ = add_host_without_a(admin)
+    if each(false, true) { expect admin.post("/hosts/1/retire", "").status() == 200 }
+    for device in ["a", "c", "probe"] { acknowledge_alone(admin, device) }
+    expect clear(admin, note_time()).1 == 2 and listed(admin) == ["a 1 root/1"]
+
+    acknowledge_alone(admin, "disk")
+    expect clear(admin, note_time()).1 == 2 and all_alerts(admin) == ""
   })
 }
 
