@@ -183,8 +183,16 @@ fn Model.acknowledge_repair_on(edit self, admin: TestClient, id: Int) {
   }
 }
 
+// Returns how many it cleared. Whichever those are, technicians have the same work to do.
+fn clear_alerts(admin: TestClient, before: Moment) -> Int {
+  repairs = admin.get("/repairs").body
+  count = lab.clear(admin, 1, "{before}").int_at("alerts")
+  expect admin.get("/repairs").body == repairs
+  count
+}
+
 fn Model.clear_on(edit self, admin: TestClient, round: Int, began_at: Moment) {
-  expect lab.clear(admin, 1, "{began_at}").int_at("alerts") == @clear(round)
+  expect clear_alerts(admin, began_at) == @clear(round)
   expect listed_ids(admin, "?show=all") == @alerts.map(alert => alert.id)
 }
 
@@ -234,4 +242,31 @@ test "clearing takes just the alerts that the rules say, and the rest still open
 ) {
   set_time_limit(5m)
   play(seed, has_clearings: true)
+}
+
+test "clearing never changes the listed repairs, in whatever order alerts are acknowledged" (
+  seed: Seed,
+) {
+  set_time_limit(5m)
+  lab.with_setting("SETTLE_TIME=1s", () => {
+    admin = lab.log_in("admin")
+    agent = drawn_storms.add_host(admin, "bench-1")
+    var rng = random.new(u64(seed)), real = Bench { agent: :reports_every_reset }
+    real.plug_some(edit rng, 100)
+    drawn_storms.upload(agent, real.sent)
+    real.reset(0)
+    drawn_storms.upload(agent, real.sent)
+    wait(3s)
+    if seed % 2 == 0 { expect admin.post("/hosts/1/retire", "").status() == 200 }
+
+    var ids = listed_ids(admin), cleared = 0
+    rng.shuffle(edit ids)
+    for id in ids {
+      expect admin.post("/alerts/{id}/acknowledge", "").status() == 200
+      wait(10ms)
+      cleared += clear_alerts(admin, Clock.now())
+    }
+
+    expect cleared == ids.size
+  })
 }
