@@ -2,8 +2,7 @@
 
 ## Open questions about the spec
 
-- **Should clearing take an alert that's only set aside?** Not here, though it has an `acknowledged_at`. It has to open again if its hub returns without its device, or that loss would never be reported (rules 5, 11 and 13). So it stays, and so do the alerts of its cause and of the hubs between, which say when it opens. On a retired host nothing can open again, so they're all cleared.
-- **Should clearing take a missing hub's acknowledged alert while open alerts are behind it?** It does here, as for any that was acknowledged. Those stay open, but their repair splits, and the parts have no path until their hub is back.
+None.
 
 ## Rules that must always hold
 
@@ -23,6 +22,7 @@
 14. Acknowledging a repair closes nothing outside it, and reopening never gives a device a second alert.
 15. Clearing takes nothing from its `before` or later, and nothing of another host's. Open alerts and the tree stay, and an id is never used again.
 16. Nothing is cleared unless an admin asks, and gives their own password.
+17. Clearing never changes the listed repairs.
 
 ## Other rules
 

@@ -179,11 +179,14 @@ fn filled_ports(made: [Change]) -> Set<(Text?, Int?)> {
   filled
 }
 
-// Returns the hubs whose return would open some of them again. Those are their causes, and the hubs
-// between.
-pub fn Outages.awaited_hubs(self, set_aside: [SetAside]) -> List<Text> {
-  // No hub is left out on the way up from an alert that's set aside to its cause.
-  claim every alerts in set_aside {
+// Stands for the alerts on one hub that are open, or that were set aside under one cause.
+pub data Unfinished is Row { hub: Text, cause_id: Int? }
+
+// Returns the hubs that they go by. An open alert's repair is traced through all that it's behind.
+// One that's set aside opens again by its cause, and the hubs between.
+pub fn Outages.awaited_hubs(self, unfinished: [Unfinished]) -> List<Text> {
+  // No hub is left out on the way up from an alert to its cause.
+  claim every alerts in unfinished {
     every hub: Text {
       every steps: Int {
         if is_on_way_up(@missing, alerts, hub, steps) { result.has(hub) }
@@ -191,9 +194,9 @@ pub fn Outages.awaited_hubs(self, set_aside: [SetAside]) -> List<Text> {
     }
   }
 
-  var pending = copy set_aside, seen = Set<SetAside>(), awaited = Set<Text>()
+  var pending = copy unfinished, seen = Set<Unfinished>(), awaited = Set<Text>()
   while pending.pop() is some(step) {
-    invariant every alerts in set_aside { seen.has(alerts) or pending.has(alerts) }
+    invariant every alerts in unfinished { seen.has(alerts) or pending.has(alerts) }
     invariant every done in seen {
       (not @missing.has(done.hub) or awaited.has(done.hub))
         and (if step_up(@missing, done) is some(next) { seen.has(next) or pending.has(next) })
@@ -204,11 +207,11 @@ pub fn Outages.awaited_hubs(self, set_aside: [SetAside]) -> List<Text> {
     alert = @missing.get(step.hub) else continue
     awaited.add(step.hub)
     if alert.id != step.cause_id and alert.hub is some(above) {
-      pending.push(SetAside { ..step, hub: above })
+      pending.push(Unfinished { ..step, hub: above })
     }
   }
 
-  prove every alerts in set_aside {
+  prove every alerts in unfinished {
     every hub: Text {
       every steps: Int {
         if is_on_way_up(@missing, alerts, hub, steps) { awaited.has(hub) }
@@ -283,17 +286,17 @@ pub proof fn what_is_behind_a_hub_is_in_its_repair(
   }
 }
 
-spec fn step_up(missing: Map<Text, MissingHub>, from: SetAside) -> SetAside? {
+spec fn step_up(missing: Map<Text, MissingHub>, from: Unfinished) -> Unfinished? {
   alert = try missing.get(from.hub)
   if alert.id == from.cause_id { return none }
-  SetAside { hub: try alert.hub, cause_id: from.cause_id }
+  Unfinished { hub: try alert.hub, cause_id: from.cause_id }
 }
 
-// Whether `hub` is missing, and is up to `steps` above those alerts' own hub, but not above their
-// cause.
+// Whether `hub` is missing, and is up to `steps` above those alerts' own hub, but not above a cause
+// that they were set aside under.
 spec fn is_on_way_up(
   missing: Map<Text, MissingHub>,
-  from: SetAside,
+  from: Unfinished,
   hub: Text,
   steps: Int,
 ) -> Bool {
@@ -307,9 +310,9 @@ spec fn is_on_way_up(
 
 proof fn way_up_is_followed(
   missing: Map<Text, MissingHub>,
-  seen: Set<SetAside>,
+  seen: Set<Unfinished>,
   awaited: Set<Text>,
-  from: SetAside,
+  from: Unfinished,
   hub: Text,
   steps: Int,
 ) {

@@ -61,12 +61,11 @@ fn clear_host(admin: Admin, edit tx: Tx, asked: Confirmed) -> Cleared {
   cleared
 }
 
-// An alert that's set aside isn't finished with while an upload could open it again.
 fn alerts_to_keep(edit tx: Tx, admin: Admin, host: HostAccess, id: Int) -> sql.Where<Alerts> {
   is_retired = row.required(
     tx.one<Bool>(
       "select retired_at is not null from {access.all_hosts(admin.technician)} where id = {id}"
     )
   )
-  if is_retired { "false" } else { repairs.needed_to_reopen(edit tx, host) }
+  repairs.still_needed(edit tx, host, is_retired)
 }

@@ -209,13 +209,13 @@ test "clearing during a storm loses none of its alerts" {
 
 // ## Repairs
 
-test "the open alerts behind a hub whose alert was cleared are still in repairs" {
+test "a hub's acknowledged alert stays while open alerts are behind it" {
   with_server(() => {
     admin = lab.log_in("admin")
     _ = add_broken_host(admin)
     acknowledge_alone(admin, "a")
-    expect clear(admin, note_time()) == (15, 1)
-    expect listed(admin) == ["disk 1", "cam 1 root/2 b/2", "c 2"]
+    expect clear(admin, note_time()) == (15, 0)
+    expect listed(admin) == ["cam 1 root/2 b/2", "a 3 root/1"]
   })
 }
 
@@ -267,9 +267,11 @@ test "what's set aside stays, and opens again just when its hub is back or repla
 
     upload(agent, [], [on("b", 3, "mouse", 10, generation: 1)])
     expect lab.alerted(admin) == ""
-    upload(agent, [], [on("root", 1, each("a", "spare"), 11, generation: 1)])
+    is_back = each(true, false)
+    upload(agent, [], [on("root", 1, if is_back { "a" } else { "spare" }, 11, generation: 1)])
     expect lab.alerted(admin) == "probe disk c"
-    expect clear(admin, note_time()) == (2, 1) and all_alerts(admin) == "probe disk c"
+    expect clear(admin, note_time()) == (2, if is_back { 1 } else { 0 })
+    expect all_alerts(admin) == if is_back { "probe disk c" } else { "probe disk c a" }
   })
 }
 
@@ -296,17 +298,17 @@ test "a hub's alert is cleared if it's above the cause that the others wait for"
     expect close_repair(admin, "c") == 2
     _ = lab.reset(agent, "root", 2)
     settle()
-    acknowledge_alone(admin, "a")
-    expect clear(admin, note_time()).1 == 2 and all_alerts(admin) == "phone b probe disk cam c"
+    for device in ["a", "disk"] { acknowledge_alone(admin, device) }
+    expect clear(admin, note_time()).1 == 3 and all_alerts(admin) == "phone b probe cam c"
 
     upload(agent, [], [on("root", 3, "mouse", 11, generation: 2)])
-    expect lab.alerted(admin) == "phone b disk cam"
+    expect lab.alerted(admin) == "phone b cam"
     upload(
       agent,
       [],
       [on("root", 1, "a", 12, generation: 2), on("a", 2, "spare", 13, generation: 1)],
     )
-    expect lab.alerted(admin) == "phone b probe disk cam"
+    expect lab.alerted(admin) == "phone b probe cam"
   })
 }
 

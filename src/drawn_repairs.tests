@@ -101,9 +101,11 @@ fn Model.note_closings(edit self, round: Int) {
   }
 }
 
-// Whether it's set aside, or is the cause of one that is, or lies between the two.
+// Whether an open alert is behind it, or it's set aside, or is the cause of one that is, or lies
+// between the two.
 fn Model.is_needed(self, alert: Alert) -> Bool {
   @alerts.any(waiting => {
+    if waiting.state is :open { return @is_behind(waiting, alert) }
     :set_aside(id) = waiting.state else return false
     is_in_its_repair =
       alert.id == id or @alerts.any(cause => cause.id == id and @is_behind(alert, cause))

@@ -10,7 +10,7 @@ import server/owned
 import server/row
 import server/verbs { Verbs }
 import ./access { Alerts, HostAccess, Technician }
-import ./causes { MissingHub, OpenAlerts, Outages, SetAside }
+import ./causes { MissingHub, OpenAlerts, Outages, SetAside, Unfinished }
 import ./changes { Change }
 import ./paths { Step }
 import ./storage
@@ -113,16 +113,19 @@ pub fn reopen(edit tx: Tx, host: HostAccess, made: [Change]) {
   tx.log_after_commit("alerts that were set aside on host {host.id} are open again: {count}")
 }
 
-// Returns the condition that picks the alerts which are set aside, and those that `reopen` goes by.
-pub fn needed_to_reopen(edit tx: Tx, host: HostAccess) -> sql.Where<Alerts> {
-  set_aside = load_set_aside(edit tx, host)
-  if set_aside.is_empty() { return "false" }
-
-  hubs = load_outages(edit tx, access.alerts(host).read_only()).awaited_hubs(set_aside)
-  """
+// Returns the condition that picks the alerts which aren't finished with, and those of the hubs
+// that they go by. One that's set aside could open again, unless its host is retired.
+pub fn still_needed(edit tx: Tx, host: HostAccess, is_retired: Bool) -> sql.Where<Alerts> {
+  is_unfinished: sql.Where<Alerts> = """
     returned_at is null
-      and (set_aside_under is not null or device in (select unnest({hubs}::text[])))
+      and (acknowledged_at is null or (set_aside_under is not null and not {is_retired}))
     """
+  unfinished = tx.all<Unfinished>("""
+    select distinct hub, set_aside_under as cause_id from {access.alerts(host).where(is_unfinished)}
+    where hub is not null
+    """)
+  hubs = load_outages(edit tx, access.alerts(host).read_only()).awaited_hubs(unfinished)
+  "({is_unfinished}) or (returned_at is null and device in (select unnest({hubs}::text[])))"
 }
 
 fn waiting(host: HostAccess) -> sql.Writable<Alerts> {

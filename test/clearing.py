@@ -56,7 +56,8 @@ def longest_repair(admin):
     assert clear(admin, host_id) == (2 * len(names), 0)
 
     ok("POST", "/uploads", key, {"notifications": [on(names[0], 1, "spare", len(names), 1)]})
-    assert clear(admin, host_id) == (1, 1)
+    assert clear(admin, host_id) == (1, 0)
+    assert [(each["id"], each["open"]) for each in ok("GET", f"/repairs?host_id={host_id}", admin)["items"]] == [(repair["id"], len(names) - 2)]
     assert len(open_alerts(admin, f"host_id={host_id}")) == len(names) - 2
 
 
