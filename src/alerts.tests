@@ -1,5 +1,7 @@
 import keys { KeyChecks }
-import server/scenarios { anonymous, wait }
+import server/scenarios { anonymous, kill, start, wait }
+import ./broken_host { listed, upload }
+import ./calm_host { reset_of }
 import ./lab { on, with_server }
 
 with scenarios
@@ -72,5 +74,29 @@ test "old news of a device's earlier port doesn't bring it back, or close its al
 
     _ = lab.notify(agent, [on("root", 3, "disk", 6)])
     expect lab.devices(admin) == "root a mouse disk" and lab.alerted(admin) == ""
+  })
+}
+
+test "moving a hub doesn't bring back a device that a reset took, or close its alert" {
+  with_server(() => {
+    admin = lab.log_in("admin")
+    agent = calm_host.add(admin)
+    upload(agent, reset_of("a", 1), [on("a", 1, "disk", 8, 1), on("a", 2, "c", 9, 1)])
+    upload(agent, reset_of("a", 2), [on("a", 1, "disk", 11, 2), on("a", 2, "c", 12, 2)])
+    (late, is_after_move) = (on("c", 1, "probe", 10), each(false, true))
+    if not is_after_move { upload(agent, [], [late]) }
+    calm_host.settle()
+    alerts = admin.get("/alerts?show=all").body
+    expect lab.alerted(admin) == "probe"
+
+    kill()
+    start([])
+    upload(agent, [], [on("a", 2, none, 13, 2), on("root", 4, "c", 14)])
+    if is_after_move { upload(agent, [], [late]) }
+    expect lab.devices(admin) == "root a disk b phone d c"
+    expect admin.get("/alerts?show=all").body == alerts and listed(admin) == ["probe 1 root/4 c/1"]
+
+    upload(agent, [], [on("c", 1, "probe", 15)])
+    expect lab.devices(admin) == "root a disk b phone d c probe" and lab.alerted(admin) == ""
   })
 }
