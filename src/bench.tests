@@ -164,3 +164,49 @@ test "the real tree is rebuilt in order, if only top resets are reported and hub
     expect_rebuilt(bench, bench.sent)
   }
 }
+
+// Any news may be late, apart from resets and the news that a hub is now on a different hub.
+fn delayed(edit rng: random.Rng, sent: [Message]) -> List<Message> {
+  var arrivals = List<(Int, Message)>(), parents = Map<Text, Text>()
+  for at, message in sent {
+    var may_be_late = message is :notification(_)
+    if message is :notification(news) and news.device is some(device) {
+      is_hub = declarations().any(declaration => declaration.hub == device)
+      if is_hub and parents.get(device) != news.hub { may_be_late = false }
+      parents[device] = news.hub
+    }
+
+    arrivals.push(
+      (if may_be_late { at + rng.below(1 + rng.below(sent.size)) } else { at }, message)
+    )
+  }
+
+  arrivals.sorted_by(arrival => arrival.0).map(arrival => arrival.1)
+}
+
+// A hub resets, and most of what was below it comes back to the same ports.
+fn Bench.flicker(edit self, edit rng: random.Rng) {
+  before = copy @plugged
+  @reset(rng.below(hub_count))
+  survivors = before.filter((_, _) => rng.below(5) > 0)
+  for _ in 0..hub_count {
+    for device, (hub, port) in survivors { @plug(device, hub, port) }
+  }
+}
+
+test "the real tree is rebuilt from late news, if only top resets are reported and hubs move" {
+  for seed in 0..2_000 {
+    var rng = random.new(u64(seed)), bench = Bench { agent: :reports_only_the_top_reset }
+    bench.plug_some(edit rng, 100)
+    for _ in 0..rng.below(12) {
+      hub = 1 + rng.below(hub_count - 1)
+      match rng.below(4) {
+        0 => bench.unplug(hub)
+        1 => bench.plug_some(edit rng, 12)
+        else => bench.flicker(edit rng)
+      }
+    }
+
+    expect_rebuilt(bench, delayed(edit rng, bench.sent))
+  }
+}
