@@ -2,7 +2,7 @@
 
 ## Open questions about the spec
 
-None.
+- **Should a hub's devices always have to be reported again when it moves?** Not here, since a hub that's moved with no reset keeps its devices. The price is the limit at the end of README.md's "Numbering", where a move can still show a dead device and close its alert. Making them wait would remove that limit, and cost nothing with agents that keep to the numbering.
 
 ## Rules that must always hold
 
@@ -27,7 +27,7 @@ None.
 ## Other rules
 
 - A hub resets with any message that gives it a newer generation, apart from a notification that's refused for its port or device.
-- A reset doesn't raise the generations of the hubs below it. If the agent doesn't report their resets too, their old devices are still detached, and their late news is ignored if it's numbered before the reset. But if such a hub comes back under another parent while the reset's news, or news from before it, is still on its way, a device's old news counts until its port's next notification.
+- A reset doesn't raise the generations of the hubs below it. If the agent doesn't report their resets too, their old devices are still detached, and their late news is ignored if it's numbered before the reset, wherever their hub is moved to. README.md gives the limit.
 - The order of arrival can matter for a notification that brings news of a reset. With `a` on `root` in generation 0, send `root/1=a` and `a/1=disk` in generation 1, both as number 1. The disk shows only if its news comes second. With README.md's numbering, every order ends the same once all of the news is in.
 - A device that two ports claim is on the one with the higher sequence number. If it then leaves that port, or that port's hub resets, it doesn't return to the other, even if the other's news arrives late or again.
 - A host remembers every device that a port still reports. Of the rest, it remembers the 1,000 with the highest numbers that left their ports, and another 1,000 that their own hub's reset took. Old news of any other counts as new.
@@ -36,7 +36,7 @@ None.
 - A port that's reported to hold a root hub is shown as empty.
 - A hub's notifications are kept if they overtake its declaration, and show once it's declared and attached. One for a port that it turns out not to have doesn't show, but still takes its device off an earlier port.
 - A declaration has no number. The last of a hub's to arrive wins, so a wrong count can be corrected. A repeat of the wrong one undoes that.
-- A hub that's unplugged or moved with no reset keeps its devices, which show again when it does. Those that were numbered before a reset of a hub that's now above them, or whose news arrived before a reset of one that was, have to be reported again.
+- A hub that's unplugged or moved with no reset keeps its devices, which show again when it does. Those that were numbered before a reset of a hub that is or was above them, or whose news arrived before a reset of one that was, have to be reported again.
 - So a replugged hub shows its old devices until its reset's news arrives. One that's still missing has its alert closed as returned, and then gets a new one.
 - A malformed message gets its whole upload a 400, and nothing in it is applied.
 - A host may have 20,000 hubs, reported ports and remembered devices in all, not counting the devices that their own hub's reset took. An upload that would pass that gets 409 `host_full`. A hub's reset frees its ports and the devices last seen on them.

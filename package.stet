@@ -11,7 +11,7 @@ limits src/main.stet
   only src/access may use owned.any_tenant, owned.Whole.shared
 
   // One module saves and loads a topology, and one manages the agents' keys.
-  only src/storage may use src/access.hubs, src/access.reports, src/access.sightings, src/access.losses
+  only src/storage may use src/access.hubs, src/access.reports, src/access.sightings, src/access.losses, src/access.cutoffs
   only src/uploads may use src/storage.update
   only src/hosts may use api_keys_sql.device_key_rights, api_keys_sql.revoke_device_keys
 

@@ -107,6 +107,14 @@ Losses is tables.OfTenant {
   tenant_column = "host_id"
 }
 
+pub type Cutoffs {}
+
+Cutoffs is tables.OfTenant {
+  Tenant = LabHost
+  name = "cutoff"
+  tenant_column = "host_id"
+}
+
 pub type Changes {}
 
 Changes is tables.OfTenant {
@@ -143,6 +151,7 @@ pub fn hubs(host: HostAccess) -> sql.Writable<Hubs> { Hubs.writable(host) }
 pub fn reports(host: HostAccess) -> sql.Writable<Reports> { Reports.writable(host) }
 pub fn sightings(host: HostAccess) -> sql.Writable<Sightings> { Sightings.writable(host) }
 pub fn losses(host: HostAccess) -> sql.Writable<Losses> { Losses.writable(host) }
+pub fn cutoffs(host: HostAccess) -> sql.Writable<Cutoffs> { Cutoffs.writable(host) }
 pub fn changes(host: HostAccess) -> sql.Writable<Changes> { Changes.writable(host) }
 pub fn storms(host: HostAccess) -> sql.Writable<Storms> { Storms.writable(host) }
 pub fn absences(host: HostAccess) -> sql.Writable<Absences> { Absences.writable(host) }

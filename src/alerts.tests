@@ -1,8 +1,12 @@
 import keys { KeyChecks }
+import server/db { Schema }
 import server/scenarios { anonymous, kill, start, wait }
+import server/test_db
 import ./broken_host { listed, upload }
 import ./calm_host { reset_of }
+import ./database
 import ./lab { on, with_server }
+import ./main
 
 with scenarios
 with Keys, KeyChecks = lab.database_keys()
@@ -98,5 +102,27 @@ test "moving a hub doesn't bring back a device that a reset took, or close its a
 
     upload(agent, [], [on("c", 1, "probe", 15)])
     expect lab.devices(admin) == "root a disk b phone d c probe" and lab.alerted(admin) == ""
+  })
+}
+
+test "nor does it if the reset came under a build that didn't remember it" {
+  inserts: List<Sql> = [
+    "insert into host (name) values ('bench-1')",
+    """
+      insert into hub values
+        (1, 'root', 4, true, 0, 1), (1, 'a', 4, false, 2, 12), (1, 'c', 4, false, 0, 10)
+      """,
+    """
+      insert into port_report values (1, 'root/1', 'root', 1, 1, 'a'), (1, 'a/2', 'a', 2, 12, 'c'),
+        (1, 'c/1', 'c', 1, 10, 'probe'), (1, 'c/2', 'c', 2, 13, 'cam')
+      """,
+    "insert into sighting select 1, device, hub, port, sequence, false from port_report",
+  ]
+
+  old_steps = database.Migrations.steps[..17]
+  test_db.run(main.main, old_steps, settings: lab.first_admin, inserts: inserts, () => {
+    admin = lab.log_in("admin")
+    upload(lab.new_agent(admin, 1), [], [on("a", 2, none, 14, 2), on("root", 4, "c", 15)])
+    expect lab.devices(admin) == "root a c cam"
   })
 }

@@ -148,5 +148,28 @@ pub Migrations is db.Schema {
         where returned_at is null and set_aside_under is not null
         """,
     ),
+    // Each hub starts with the resets that are above it now. A build that doesn't know this table
+    // only goes back to forgetting them when the hub moves.
+    db.step(
+      "create_cutoff",
+      """
+        create table cutoff (
+          host_id bigint not null references host,
+          hub text not null,
+          reset_hub text,
+          sequence bigint not null,
+          primary key (host_id, hub));
+        with recursive below (host_id, hub, above, own) as (
+          select host_id, name, null::bigint, case when generation > 0 then first_sequence end
+          from hub where is_root
+          union all
+          select hub.host_id, name, greatest(above, own),
+            case when generation > 0 then first_sequence end
+          from below
+            join sighting on sighting.host_id = below.host_id and sighting.hub = below.hub
+            join hub on hub.host_id = below.host_id and name = device and not is_root)
+        insert into cutoff select host_id, hub, null, above from below where above is not null
+        """,
+    ).ignorable(),
   ]
 }

@@ -5,7 +5,7 @@ import server/db { Tx }
 import server/db_group
 import ./access { HostAccess }
 import ./messages { Generation, Name, Port, Sequence }
-import ./topology { Hub, Loss, Report, Sighting, Topology }
+import ./topology { Cutoff, Hub, Loss, Report, Sighting, Topology }
 
 // Each upload loads all of its host's rows, so one agent mustn't be able to add them without end.
 const max_rows_per_host = 20_000
@@ -23,6 +23,7 @@ pub fn update<T: Owned>(
     .with_table(access.reports(host))
     .with_table(access.sightings(host))
     .with_table(access.losses(host))
+    .with_table(access.cutoffs(host))
     .key([])
   (outcome, _) = db_group.update(edit tx, key, Rows {}, Rows.tables, Rows.has_every_hub, rows => {
     keep_rules(edit rows, change)
@@ -68,11 +69,13 @@ pub fn load(edit tx: Tx, host: HostAccess) -> Topology {
   reports = tx.all<ReportRow>("select * from {access.reports(host)}")
   sightings = tx.all<NamedSighting>("select * from {access.sightings(host)}")
   losses = tx.all<NamedLoss>("select * from {access.losses(host)}")
+  cutoffs = tx.all<NamedCutoff>("select * from {access.cutoffs(host)}")
   Rows {
     hubs: Map.of(hubs, row => (row.name, row.hub)),
     reports: Map.of(reports, row => (row.id(), row)),
     sightings: Map.of(sightings, row => (row.device, row.sighting)),
     losses: Map.of(losses, row => (row.device, row.loss)),
+    cutoffs: Map.of(cutoffs, row => (row.hub, row.cutoff)),
   }.to_topology()
 }
 
@@ -81,6 +84,7 @@ data Rows {
   reports: Map<Text, ReportRow> = Map(),
   sightings: Map<Text, Sighting> = Map(),
   losses: Map<Text, Loss> = Map(),
+  cutoffs: Map<Text, Cutoff> = Map(),
 }
 
 data HubRow is Row {
@@ -94,6 +98,7 @@ data ReportRow is Row { hub: Name, port: Port, sequence: Sequence, device: Name?
 data NamedHub is Row { name: Text, hub: HubRow }
 data NamedSighting is Row { device: Text, sighting: Sighting }
 data NamedLoss is Row { device: Text, loss: Loss }
+data NamedCutoff is Row { hub: Text, cutoff: Cutoff }
 
 // A group's row has a single column for its id.
 fn ReportRow.id(self) -> Text { port_id(@hub, @port) }
@@ -104,6 +109,7 @@ fn Rows.tables(edit self, edit tables: db_group.Tables) {
   tables.rows_by_text("port_report (host_id, id)", edit @reports)
   tables.rows_by_text("sighting (host_id, device)", edit @sightings)
   tables.rows_by_text("loss (host_id, device)", edit @losses)
+  tables.rows_by_text("cutoff (host_id, hub)", edit @cutoffs)
 }
 
 fn Rows.has_every_hub(self) -> Bool {
@@ -115,7 +121,7 @@ fn Rows.to_topology(self) -> Topology {
   claim @has_hubs_of(result) and @has_devices_of(result)
   claim if @has_right_ids() { @has_reports_of(result) }
 
-  var hubs = Map<Name, Hub>(), sightings = Map<Name, Sighting>(), losses = Map<Name, Loss>()
+  var hubs = Map<Name, Hub>()
   for name, HubRow { ports, is_root, generation, first_sequence } in @hubs {
     invariant every other: Name {
       if _rest.has(other) { not hubs.has(other) } else { is_hub(@hubs.get(other), hubs.get(other)) }
@@ -141,9 +147,7 @@ fn Rows.to_topology(self) -> Topology {
     hub.reports[row.port] = Report { sequence: row.sequence, device: row.device }
   }
 
-  for device, sighting in @sightings { sightings[device] = sighting }
-  for device, loss in @losses { losses[device] = loss }
-  topology.restore(hubs, sightings, losses)
+  topology.restore(hubs, by_name(@sightings), by_name(@losses), by_name(@cutoffs))
 }
 
 fn rows_of(known: Topology) -> Rows {
@@ -172,7 +176,20 @@ fn rows_of(known: Topology) -> Rows {
     add_reports(edit rows.reports, name, reports)
   }
 
-  Rows { ..rows, sightings: by_text(known.sightings), losses: by_text(known.losses) }
+  Rows {
+    ..rows,
+    sightings: by_text(known.sightings),
+    losses: by_text(known.losses),
+    cutoffs: by_text(known.cutoffs),
+  }
+}
+
+fn by_name<V: Copy + Equal + Owned>(rows: Map<Text, V>) -> Map<Name, V> {
+  claim every name: Name { result.get(name) == rows.get(name) }
+
+  var named = Map<Name, V>()
+  for name, value in rows { named[name] = value }
+  named
 }
 
 fn by_text<V: Copy + Equal + Owned>(named: Map<Name, V>) -> Map<Text, V> {
@@ -251,7 +268,8 @@ spec fn Rows.has_reports_of(self, known: Topology) -> Bool {
 
 spec fn Rows.has_devices_of(self, known: Topology) -> Bool {
   (every device: Name { @sightings.get(device) == known.sightings.get(device) })
-    and every device: Name { @losses.get(device) == known.losses.get(device) }
+    and (every device: Name { @losses.get(device) == known.losses.get(device) })
+    and every hub: Name { @cutoffs.get(hub) == known.cutoffs.get(hub) }
 }
 
 spec fn is_hub(saved: HubRow?, known: Hub?) -> Bool {

@@ -9,6 +9,7 @@ pub type Topology {
   pub readonly hubs: Map<Name, Hub> = Map(),
   pub readonly sightings: Map<Name, Sighting> = Map(),
   pub readonly losses: Map<Name, Loss> = Map(),
+  pub readonly cutoffs: Map<Name, Cutoff> = Map(),
 }
   claim every method { @follows(old self) }
   // No later news undoes that a notification has been heard.
@@ -55,6 +56,16 @@ fn Sighting.is_later_than(self, other: Sighting) -> Bool {
 // it has a higher number. The hub's own is later whatever its number, since its generation is.
 pub data Loss is Row { hub: Name, sequence: Sequence }
 
+// What a hub keeps of the resets above it, wherever it's moved to. They didn't raise its
+// generation, so only the numbers can tell its devices' old news from their new. Only a reset
+// changes this, so that the order of notifications doesn't matter.
+pub data Cutoff is Row {
+  // The hub whose reset was the latest. The number that followed that may still be on its way.
+  reset_hub: Name? = none,
+  // The number that followed the ones before.
+  sequence: Sequence = 0,
+}
+
 pub fn Topology.new() -> Topology { Topology {} }
 
 // For a topology that was saved earlier.
@@ -62,8 +73,9 @@ pub fn restore(
   take hubs: Map<Name, Hub>,
   take sightings: Map<Name, Sighting>,
   take losses: Map<Name, Loss>,
+  take cutoffs: Map<Name, Cutoff>,
 ) -> Topology {
-  Topology { hubs, sightings, losses }
+  Topology { hubs, sightings, losses, cutoffs }
 }
 
 // Counts its hubs, reported ports and sightings, which are all that a reset may look through.
@@ -77,6 +89,14 @@ pub fn Topology.generation_of(self, hub: Str) -> Generation { @hubs.get(hub)?.ge
 
 pub fn Topology.report_on(self, hub: Str, port: Port) -> Report? {
   (try @hubs.get(hub)).reports.get(port)
+}
+
+// Returns the number that followed the latest reset above this hub, wherever it was then. That's no
+// later than `attached_at`, the number that put it where it is now.
+pub fn Topology.cut_off_at(self, hub: Str, attached_at: Sequence) -> Sequence {
+  Cutoff { reset_hub, sequence } = @cutoffs.get(hub) else return 0
+  above = reset_hub else return min(sequence, attached_at)
+  min(max(sequence, @hubs.get(above)?.first_sequence else attached_at), attached_at)
 }
 
 pub fn Topology.declare(edit self, declaration: Declaration) {
@@ -108,7 +128,8 @@ pub fn Topology.reset(edit self, reset: Reset) -> Outcome {
   if reset.generation < current { return :stale }
   if reset.generation == current { return :superseded }
 
-  cut_off_below(edit @sightings, @hubs, reset.hub)
+  number_cutoffs(edit @cutoffs, @sightings, @hubs, reset.hub)
+  cut_off_below(edit @sightings, edit @cutoffs, @hubs, reset.hub)
   record_losses(edit @losses, @sightings, reset.hub)
   @sightings.retain((_, sighting) => sighting.hub != reset.hub)
   edit hub = @hubs.get_or_insert(reset.hub, Hub {})
@@ -130,9 +151,30 @@ fn record_losses(edit losses: Map<Name, Loss>, sightings: Map<Name, Sighting>, h
   }
 }
 
+// `top` is about to lose the number that followed its last reset, so the hubs that this cut off
+// take it. Its next reset is nothing to do with those that have been seen somewhere else since.
+fn number_cutoffs(
+  edit cutoffs: Map<Name, Cutoff>,
+  sightings: Map<Name, Sighting>,
+  hubs: Map<Name, Hub>,
+  top: Str,
+) {
+  first = hubs.get(top)?.first_sequence else return
+  for hub, edit cutoff in cutoffs {
+    if cutoff.reset_hub != top { continue }
+    cutoff.sequence = max(cutoff.sequence, first)
+    if sightings.get(hub)?.is_cut_off == false { cutoff.reset_hub = none }
+  }
+}
+
 // This follows the reports and not the tree, since `top` may be detached itself. A device is only
 // reached from the one port where it was last seen, so only `top` could be reached twice.
-fn cut_off_below(edit sightings: Map<Name, Sighting>, hubs: Map<Name, Hub>, top: Str) {
+fn cut_off_below(
+  edit sightings: Map<Name, Sighting>,
+  edit cutoffs: Map<Name, Cutoff>,
+  hubs: Map<Name, Hub>,
+  top: Name,
+) {
   claim every device: Name {
     (was, now) = ((old sightings).get(device), sightings.get(device))
     now?.hub == was?.hub and now?.port == was?.port and now?.sequence == was?.sequence
@@ -141,6 +183,7 @@ fn cut_off_below(edit sightings: Map<Name, Sighting>, hubs: Map<Name, Hub>, top:
   var pending: List<Str> = [top]
   while pending.pop() is some(name) {
     hub = hubs.get(name) else continue
+    if name != top { cutoffs.get_or_insert(name, Cutoff {}).follow(top, hubs) }
     for port, report in hub.reports {
       device = report.device else continue
       edit seen = sightings.get(device) else continue
@@ -149,6 +192,15 @@ fn cut_off_below(edit sightings: Map<Name, Sighting>, hubs: Map<Name, Hub>, top:
       if device != top { pending.push(device) }
     }
   }
+}
+
+fn Cutoff.follow(edit self, top: Name, hubs: Map<Name, Hub>) {
+  if @reset_hub == top { return }
+  if @reset_hub is some(earlier) and hubs.get(earlier)?.first_sequence is some(first) {
+    @sequence = max(@sequence, first)
+  }
+
+  @reset_hub = top
 }
 
 pub fn Topology.notify(edit self, news: Notification) -> Outcome {
@@ -184,6 +236,7 @@ fn Topology.merge(edit self, news: Notification) -> Outcome {
   claim result is :applied | :superseded
   claim keeps_later_report(old self, news, self) and keeps_later_sighting(old self, news, self)
   claim keeps_lower_sequence(old self, news, self) and keeps_later_loss(old self, news, self)
+  claim identical(@cutoffs, old @cutoffs)
   claim every hub: Name {
     @generation_of(hub) == (old self).generation_of(hub)
       and @is_root(hub) == (old self).is_root(hub)
@@ -221,7 +274,7 @@ fn Hub.record(edit self, news: Notification) -> Outcome {
 // Of the devices that no port reports, keeps the `count` sightings and the `count` losses with the
 // highest numbers. The tree has none of those devices, so this doesn't change it.
 pub fn Topology.forget_old_devices(edit self, count: Size) {
-  claim identical(@hubs, old @hubs)
+  claim identical(@hubs, old @hubs) and identical(@cutoffs, old @cutoffs)
   claim if old @sightings.size <= count and old @losses.size <= count { identical(self, old self) }
   claim every device, seen in @sightings { (old @sightings).get(device) == some(seen) }
   claim every device, loss in @losses { (old @losses).get(device) == some(loss) }
@@ -286,6 +339,7 @@ pub spec fn Topology.is_declared_as(self, other: Topology) -> Bool {
 pub spec fn Topology.has_same_news_as(self, other: Topology) -> Bool {
   (every device: Name { @sightings.get(device) == other.sightings.get(device) })
     and (every device: Name { @losses.get(device) == other.losses.get(device) })
+    and (every hub: Name { @cutoffs.get(hub) == other.cutoffs.get(hub) })
     and (every hub: Name {
       every port: Port { @report_on(hub, port) == other.report_on(hub, port) }
     })
@@ -353,7 +407,7 @@ pub spec fn Topology.is_ready_for(self, news: Notification) -> Bool {
 
 // No hub has ever reset.
 pub spec fn Topology.is_calm(self) -> Bool {
-  (every hub: Name { @generation_of(hub) == 0 })
+  (every hub: Name { @generation_of(hub) == 0 and not @cutoffs.has(hub) })
     and every device: Name { @sightings.get(device)?.is_cut_off != true }
 }
 
@@ -392,6 +446,7 @@ pub spec fn Topology.is_merge_of(self, before: Topology, news: Notification) -> 
     and keeps_later_loss(before, news, self)
     and keeps_lower_sequence(before, news, self)
     and @is_declared_as(before)
+    and (every hub: Name { @cutoffs.get(hub) == before.cutoffs.get(hub) })
     and every hub: Name { @generation_of(hub) == before.generation_of(hub) }
 }
 

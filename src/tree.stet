@@ -15,7 +15,7 @@ pub data Place {
   depth: Int,
   // The number of the notification that put the device here.
   attached_at: Sequence,
-  // The number that followed the latest reset of any hub above the device.
+  // The number that followed the latest reset of any hub that is or was above the device.
   reset_above_at: Sequence,
 }
 
@@ -79,7 +79,7 @@ pub fn place_of(topology: Topology, places: Map<Name, Place>, device: Name) -> P
     port: seen.port,
     depth: 1,
     attached_at: seen.sequence,
-    reset_above_at: reset_at(hub),
+    reset_above_at: max(reset_at(hub), topology.cut_off_at(device, seen.sequence)),
   }
 
   if hub.is_root { return here }

@@ -142,3 +142,40 @@ test "news from below a reset counts if it was sent afterward, whenever it arriv
   ]))
   expect drawn(topology) == "a.1=b a.2=phone b.3=mouse root.1=a"
 }
+
+// "a" has reset twice with "b" on it, and the news of b's disk from between the two is to come.
+fn after_two_resets() -> Topology {
+  var topology = after(chain() + [on("a", 1, "b", 4, generation: 1)])
+  _ = topology.reset(Reset { hub: "a", generation: 2 })
+  topology
+}
+
+test "a hub that's moved leaves out what a reset took, in any order, even after more resets" {
+  var topology = after_two_resets()
+  topology.hear(in_every_order([
+    on("b", 1, "disk", 5),
+    on("a", 1, "b", 6, generation: 2),
+    on("b", 2, "mouse", 7),
+    on("a", 1, none, 8, generation: 2),
+    on("root", 2, "b", 9),
+  ]))
+  expect drawn(topology) == "b.2=mouse root.1=a root.2=b"
+
+  topology.hear([on("a", 2, "phone", 10, generation: 3), on("root", 3, "b", 11)])
+  expect drawn(topology) == "a.2=phone b.2=mouse root.1=a root.3=b"
+}
+
+test "a hub that first comes back somewhere else leaves out what a reset may have taken" {
+  var topology = after_two_resets()
+  topology.hear(in_every_order([on("b", 1, "disk", 5), on("root", 2, "b", 6)]))
+  expect drawn(topology) == "root.1=a root.2=b"
+  topology.hear([on("b", 1, "disk", 7)])
+  expect drawn(topology) == "b.1=disk root.1=a root.2=b"
+}
+
+test "a hub that's moved keeps its devices, whatever resets happen elsewhere" {
+  var topology = after(chain())
+  topology.hear([on("root", 2, "b", 4), on("a", 2, "mouse", 5, generation: 1)])
+  topology.hear([on("root", 3, "b", 6)])
+  expect drawn(topology) == "a.2=mouse b.1=disk root.1=a root.3=b"
+}
