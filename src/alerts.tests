@@ -1,8 +1,8 @@
 import keys { KeyChecks }
 import server/db { Schema }
-import server/scenarios { anonymous, kill, start, wait }
+import server/scenarios { TestClient, anonymous, kill, start, wait }
 import server/test_db
-import ./broken_host { listed, upload }
+import ./broken_host { acknowledge_alone, close_repair, listed, upload }
 import ./calm_host { reset_of }
 import ./database
 import ./lab { on, with_server }
@@ -124,5 +124,49 @@ test "nor does it if the reset came under a build that didn't remember it" {
     admin = lab.log_in("admin")
     upload(lab.new_agent(admin, 1), [], [on("a", 2, none, 14, 2), on("root", 4, "c", 15)])
     expect lab.devices(admin) == "root a c cam"
+  })
+}
+
+// ## A hub that's replugged with no reset
+
+// Adds a host whose storm took "a", with "disk", "c" and c's "probe".
+fn add_host_without_a(admin: TestClient) -> TestClient {
+  agent = calm_host.add(admin)
+  upload(agent, reset_of("d"), [on("root", 1, none, 8)])
+  calm_host.settle()
+  expect lab.alerted(admin) == "probe disk c a"
+  agent
+}
+
+test "a device that only showed because its hub was replugged has an alert when it leaves" {
+  with_server(() => {
+    admin = lab.log_in("admin")
+    agent = add_host_without_a(admin)
+    if each(false, true) { expect close_repair(admin, "a") == 4 }
+    upload(agent, [], [on("root", 1, "a", 9)])
+    expect lab.devices(admin) == "root a disk c probe b phone d" and lab.alerted(admin) == ""
+    if each(false, true) {
+      calm_host.pass(5m)
+      expect lab.clear(admin, 1, "{Clock.now()}").int_at("alerts") == 4
+      kill()
+      start([])
+      calm_host.pass(5m)
+    }
+
+    upload(agent, [], [on("a", 1, none, 10), on("a", 2, "c", 11), on("c", 1, "probe", 12)])
+    calm_host.pass(2m)
+    expect lab.alerted(admin) == "disk" and listed(admin) == ["disk 1 root/1 a/1"]
+  })
+}
+
+test "one that was reported again, and is then unplugged, has none" {
+  with_server(() => {
+    admin = lab.log_in("admin")
+    agent = add_host_without_a(admin)
+    upload(agent, [], [on("root", 1, "a", 9)])
+    upload(agent, [], [on("a", 1, "disk", 10), on("a", 2, none, 11)])
+    upload(agent, [], [on("a", 1, none, 12)])
+    calm_host.pass(2m)
+    expect lab.alerted(admin) == "probe c" and listed(admin) == ["c 2 root/1 a/2"]
   })
 }
