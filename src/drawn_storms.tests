@@ -225,6 +225,58 @@ test "a storm that never ends leaves one alert for each device that it took, and
   })
 }
 
+// Unplugs each device that's below an unplugged hub, one time in three.
+fn Bench.take_some_away(edit self, edit rng: random.Rng) {
+  for device in @plugged.keys() {
+    if not @is_live(device) and rng.below(3) == 0 { @unplug(device) }
+  }
+}
+
+test "a device that a storm took has an open alert until it's back, however its hub is replugged" (
+  seed: Seed,
+) {
+  set_time_limit(5m)
+  lab.with_setting(settle_time, () => {
+    admin = lab.log_in("admin")
+    agent = add_host(admin, "bench-1")
+    var rng = random.new(u64(seed)), real = Bench { agent: :reports_every_reset }
+    real.plug(1, 0, 1)
+    real.plug_some(edit rng, 100)
+    upload(agent, real.sent)
+    var missing = real.plugged.keys().filter(device => real.is_below(device, 1))
+    real.unplug(1)
+    upload(agent, real.sent + [faulty_reset(1)])
+    wait(tick * 3)
+    if rng.below(2) == 0 {
+      expect admin.post("/repairs/1/acknowledge", "").status() == 200
+    }
+
+    for _ in 0..4 {
+      told = real.sent.size
+      real.take_some_away(edit rng)
+      for port in [1 + rng.below(bench.port_count), 1] { real.plug(1, 0, port) }
+      real.plug(1 + rng.below(bench.hub_count - 1), 0, 1 + rng.below(bench.port_count))
+
+      // The hub's own news is first, and the rest may take any time.
+      news = real.sent[told..]
+      for message in news.first_items(1) + bench.jumbled(edit rng, news) {
+        upload(agent, [message])
+        wait(10ms + tick * 4 * (rng.below(4) / 3))
+        if rng.below(8) == 0 { expect lab.clear(admin, 1, "{Clock.now()}").status() == 200 }
+      }
+
+      wait(tick * 5)
+      missing.retain(device => not real.is_live(device))
+      expect alerts_of(admin, 1, "open").map(alert => alert.device).sorted()
+        == missing.map(device => "{device}").sorted()
+
+      told_again = real.sent.size
+      real.unplug(1 + rng.below(bench.hub_count - 1))
+      upload(agent, real.sent[told_again..])
+    }
+  })
+}
+
 // ## NOTES.md's rules, for someone who watches the tree after each upload
 
 data Watch {
