@@ -2,7 +2,7 @@
 
 ## Open questions about the spec
 
-- **Should a hub's devices always have to be reported again when it moves?** Not here, since a hub that's moved with no reset keeps its devices. The price is the limit at the end of README.md's "Numbering", where a move can still show a dead device and close its alert. Making them wait would remove that limit, and cost nothing with agents that keep to the numbering.
+- **Should a hub's devices always have to be reported again when it moves?** Not here, since a hub that's moved with no reset keeps its devices. The price is the limit at the end of README.md's "Numbering", where a move can still show a dead device and close its alert, against rule 18. Making them wait would remove that limit, and cost nothing with agents that keep to the numbering.
 
 ## Rules that must always hold
 
@@ -23,6 +23,7 @@
 15. Clearing takes nothing from its `before` or later, and nothing of another host's. Open alerts and the tree stay, and an id is never used again.
 16. Nothing is cleared unless an admin asks, and gives their own password.
 17. Clearing never changes the listed repairs.
+18. Replugging or moving a hub never loses the alert of a device that's still missing.
 
 ## Other rules
 
@@ -37,7 +38,7 @@
 - A hub's notifications are kept if they overtake its declaration, and show once it's declared and attached. One for a port that it turns out not to have doesn't show, but still takes its device off an earlier port.
 - A declaration has no number. The last of a hub's to arrive wins, so a wrong count can be corrected. A repeat of the wrong one undoes that.
 - A hub that's unplugged or moved with no reset keeps its devices, which show again when it does. Those that were numbered before a reset of a hub that is or was above them, or whose news arrived before a reset of one that was, have to be reported again.
-- So a replugged hub shows its old devices until its reset's news arrives. One that's still missing has its alert closed as returned, and then gets a new one.
+- So a replugged hub shows its old devices until its reset's news arrives, or their ports'. One that's still missing has its alert closed as returned, and then gets a new one, whose `missing_since` is when it left again.
 - A malformed message gets its whole upload a 400, and nothing in it is applied.
 - A host may have 20,000 hubs, reported ports and remembered devices in all, not counting the devices that their own hub's reset took. An upload that would pass that gets 409 `host_full`. A hub's reset frees its ports and the devices last seen on them.
 - A hub is never forgotten, since its old news would no longer be stale. So a host that sees thousands of different hubs fills up for good.
@@ -51,6 +52,6 @@
 - Alerts are set aside even if their dead hub has been replaced already. They open again whenever a device is next attached on that port, even the same replacement after a flicker.
 - An alert that's set aside keeps that `acknowledged_at` and `acknowledged_by` if its device returns, or if it's then acknowledged by itself. It can then be cleared, and clearing goes by that time.
 - A device whose alert was cleared while it's missing gets no other, unless it returns and is lost again.
-- Retiring a host ends its storm with no alerts, and frees its name. Alerts and repairs that it already has stay open until they're acknowledged.
+- Retiring a host ends its storm, raises no more alerts, and frees its name. Alerts and repairs that it already has stay open until they're acknowledged.
 - Technicians whom an admin adds aren't admins. To add another admin, start the server with a new `ADMIN_NAME`.
 - Only another admin can remove an admin, and has to give their own password. The removed account's sessions end at once. The hosts' keys that it issued still work, the alerts that it acknowledged stay so, and its `ADMIN_NAME` doesn't bring it back.

@@ -139,6 +139,14 @@ Absences is tables.OfTenant {
   tenant_column = "host_id"
 }
 
+pub type Doubts {}
+
+Doubts is tables.OfTenant {
+  Tenant = LabHost
+  name = "doubt"
+  tenant_column = "host_id"
+}
+
 pub type Alerts {}
 
 Alerts is tables.OfTenant {
@@ -155,10 +163,15 @@ pub fn cutoffs(host: HostAccess) -> sql.Writable<Cutoffs> { Cutoffs.writable(hos
 pub fn changes(host: HostAccess) -> sql.Writable<Changes> { Changes.writable(host) }
 pub fn storms(host: HostAccess) -> sql.Writable<Storms> { Storms.writable(host) }
 pub fn absences(host: HostAccess) -> sql.Writable<Absences> { Absences.writable(host) }
+pub fn doubts(host: HostAccess) -> sql.Writable<Doubts> { Doubts.writable(host) }
 pub fn alerts(host: HostAccess) -> sql.Writable<Alerts> { Alerts.writable(host) }
 
 pub fn all_alerts(_: Technician) -> sql.Writable<Alerts, sql.Everyone> { Alerts.whole().shared() }
 
 pub fn storm_times() -> jobs_sql.Times<Storms, LabHost> {
   jobs_sql.times(Storms.whole(), "settles_at", key: "host_id")
+}
+
+pub fn absence_times() -> jobs_sql.Times<Absences, LabHost> {
+  jobs_sql.times(Absences.whole(), "alert_at", key: "device")
 }

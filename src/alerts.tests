@@ -1,4 +1,5 @@
 import keys { KeyChecks }
+import sim
 import server/db { Schema }
 import server/scenarios { TestClient, anonymous, kill, start, wait }
 import server/test_db
@@ -164,9 +165,81 @@ test "one that was reported again, and is then unplugged, has none" {
     admin = lab.log_in("admin")
     agent = add_host_without_a(admin)
     upload(agent, [], [on("root", 1, "a", 9)])
-    upload(agent, [], [on("a", 1, "disk", 10), on("a", 2, none, 11)])
-    upload(agent, [], [on("a", 1, none, 12)])
+    news = [on("a", 1, "disk", 10), on("a", 2, none, 11), on("a", 1, none, 12)]
+    for part in news.chunks(each(2, 3)) { upload(agent, [], part) }
     calm_host.pass(2m)
     expect lab.alerted(admin) == "probe c" and listed(admin) == ["c 2 root/1 a/2"]
+  })
+}
+
+test "it has one however often its hub is replugged, unless its alert was closed for good" {
+  with_server(() => {
+    admin = lab.log_in("admin")
+    agent = add_host_without_a(admin)
+    acknowledge_alone(admin, "probe")
+    for sequence, device in [some("a"), none, some("a"), none] {
+      upload(agent, [], [on("root", 1, device, 9 + sequence)])
+    }
+
+    upload(agent, [], [on("root", 4, "a", 13), on("a", 2, "c", 14)])
+    upload(agent, [], [on("a", 1, "disk", 4)])  // The agent sends this again.
+    upload(agent, [], [on("a", 1, none, 15), on("c", 1, none, 16)])
+    calm_host.pass(2m)
+    expect lab.alerted(admin, "?show=all") == "disk probe disk c a" and lab.alerted(admin) == "disk"
+  })
+}
+
+test "it has one in time while a storm goes on, and none if it's back just after its hub's reset" {
+  with_server(() => {
+    admin = lab.log_in("admin")
+    agent = add_host_without_a(admin)
+    upload(agent, [], [on("root", 1, "a", 9)])
+    upload(agent, reset_of("a"), [])
+    wait(10s)
+    upload(agent, [], [on("a", 2, "c", 10, generation: 1), on("c", 1, "probe", 11)])
+    for generation in 2..5 {
+      calm_host.pass(35s)
+      upload(agent, reset_of("d", generation), [])
+    }
+
+    for _ in 0..2 {
+      expect lab.alerted(admin, "?show=all") == "disk probe disk c a"
+      expect lab.alerted(admin) == "disk"
+      calm_host.settle()
+    }
+  })
+}
+
+test "it has one if the server is down meanwhile, and none if its host is retired" {
+  with_server(() => {
+    admin = lab.log_in("admin")
+    agent = add_host_without_a(admin)
+    upload(agent, [], [on("root", 1, "a", 9)])
+    upload(agent, [], [on("a", 1, none, 10)])
+    is_retired = each(false, true)
+    if is_retired { expect admin.post("/hosts/1/retire", "").status() == 200 }
+    kill()
+    wait(1h)
+    start([])
+    wait(2s)
+    expect lab.alerted(admin) == if is_retired { "" } else { "disk" }
+  })
+}
+
+test "it's left with no open alert if it returns just as that's raised" {
+  set_time_limit(5m)
+  with_server(() => {
+    admin = lab.log_in("admin")
+    agent = add_host_without_a(admin)
+    upload(agent, [], [on("root", 1, "a", 9)])
+    upload(agent, [], [on("a", 1, none, 10)])
+    calm_host.pass(59_900ms)
+    simulate(only: [], () => {
+      wait(50ms * Sim.below(14))
+      upload(agent, [], [on("a", 1, "disk", 11)])
+      wait(2s)
+    })
+
+    expect lab.alerted(admin) == ""
   })
 }

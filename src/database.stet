@@ -171,5 +171,25 @@ pub Migrations is db.Schema {
         insert into cutoff select host_id, hub, null, above from below where above is not null
         """,
     ).ignorable(),
+    // A doubt is a device whose alert closed only because a hub above it returned. If it leaves,
+    // its absence has an `alert_at`.
+    db.step(
+      "create_doubt",
+      """
+        create table doubt (
+          host_id bigint not null references host,
+          device text not null,
+          hub_attached_at bigint not null,
+          primary key (host_id, device));
+        alter table absence add column alert_at timestamptz
+        """,
+    ),
+    db.step(
+      "index_absence_by_alert_time",
+      """
+        create index concurrently if not exists absence_by_alert_time on absence (alert_at, device)
+        where alert_at is not null
+        """,
+    ),
   ]
 }

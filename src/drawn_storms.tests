@@ -285,13 +285,16 @@ data Watch {
   resets_at: List<Int> = [],  // The ticks of this storm's resets.
   settled_at: Int = 0,
   gone: Map<Text, Departure> = Map(),
+  numbers: Map<Text, Int> = Map(),  // The highest that has named each device.
+  // Their alerts closed only because a hub above them showed, and this is that hub's number.
+  in_doubt: Map<Text, Int> = Map(),
   alerts: List<Alert> = [],
 }
 
 data Departure { at: Int, place: Place, is_with_hub: Bool = false, due_since: Int? = none }
 
 fn Watch.see(edit self, now: Int, sent: [Message], shown: Map<Text, Place>) {
-  for message in sent {
+  for message in sent.sorted_by(message => message is :notification(_)) {
     (hub, generation) = match message {
       :reset(reset) => (reset.hub, reset.generation)
       :notification(news) => (news.hub, news.parent_generation)
@@ -301,8 +304,14 @@ fn Watch.see(edit self, now: Int, sent: [Message], shown: Map<Text, Place>) {
       @generations[hub] = generation
       @resets_at.push(now)
     }
+
+    if generation < (@generations.get(hub) else 0) { continue }
+    if message is :notification(news) and news.device is some(device) {
+      @numbers[device] = max(news.sequence, @numbers.get(device) else 0)
+    }
   }
 
+  @in_doubt.retain((device, number) => not @shown.has(device) or @numbers[device] < number)
   for device, place in @shown { @gone[device] = Departure { at: now, place } }
   @gone.retain((device, _) => not shown.has(device))
   for _, edit left in @gone {
@@ -310,24 +319,51 @@ fn Watch.see(edit self, now: Int, sent: [Message], shown: Map<Text, Place>) {
     if has_hub_left and now - left.at <= ticks_within_settle_time { left.is_with_hub = true }
   }
 
-  for edit alert in @alerts {
-    if shown.has(alert.device) { alert.has_returned = true }
+  returned = shown.keys().filter(device => not @shown.has(device))
+  @shown = shown
+  for device in returned {
+    was_in_doubt = @in_doubt.swap_remove(device) is not none
+    if was_in_doubt or @alerts.any(alert => alert.device == device and alert.is_open()) {
+      number = @highest_number_down_to(device)
+      if number > @numbers[device] { @in_doubt[device] = number }
+    }
   }
 
-  @shown = shown
+  for edit alert in @alerts {
+    if @shown.has(alert.device) { alert.has_returned = true }
+  }
 }
 
-fn Watch.pass_time(edit self, now: Int) {
-  latest = @resets_at.last() else return
-  if now - latest <= ticks_within_settle_time { return }
+fn Watch.highest_number_down_to(self, device: Text) -> Int {
+  place = @shown.get(device) else return 0
+  max(@numbers[device], @highest_number_down_to(place.hub))
+}
 
-  for device in @gone.keys().filter(name => @is_due(name)).sorted() {
-    @alerts.push(Alert { device, place: @gone[device].place })
-    _ = @gone.swap_remove(device)
+fn Watch.add_alert(edit self, device: Text) {
+  @alerts.push(Alert { device, place: @gone[device].place })
+  _ = @gone.swap_remove(device)
+  _ = @in_doubt.swap_remove(device)
+}
+
+fn Watch.pass_time(edit self, now: Int, listed: [Alert]) {
+  has_settled = @resets_at.last() is some(latest) and now - latest > ticks_within_settle_time
+  still_missing = @gone.filter((device, left) => {
+    @in_doubt.has(device) and now - left.at > ticks_within_settle_time
+  })
+
+  var lost = @gone.keys().filter(name => still_missing.has(name) or (has_settled and @is_due(name)))
+  lost.sort()
+
+  // Those that need no storm have their own times within a tick.
+  if not still_missing.is_empty() {
+    lost.sort_by(device => listed.find_last_where(alert => alert.device == device) else 0)
   }
 
-  @resets_at.clear()
-  @settled_at = now
+  for device in lost { @add_alert(device) }
+  if has_settled {
+    @resets_at.clear()
+    @settled_at = now
+  }
 }
 
 // An alert may come at any time within its limits, so this takes each one as the server lists it.
@@ -338,9 +374,9 @@ fn Watch.check_alerts(edit self, now: Int, listed: [Alert]) {
   }
 
   for alert in listed[min(@alerts.size, listed.size)..] {
-    left = @gone.swap_remove(alert.device) else break
+    left = @gone.get(alert.device) else break
     expect tick * (now - (left.due_since else now)) >= shortest_wait
-    @alerts.push(Alert { device: alert.device, place: left.place })
+    @add_alert(alert.device)
   }
 
   expect listed == @alerts
@@ -426,7 +462,7 @@ fn check_rules(seed: Seed, has_faulty_hub: Bool, events: Events) {
     for now in 1..=40 {
       wait(began + tick * now - Clock.now())
       for edit host in hosts {
-        host.watch.pass_time(now)
+        host.watch.pass_time(now, alerts_of(admin, host.id))
         host.play_tick(edit rng, admin, now, events)
         host.watch.check_alerts(now, alerts_of(admin, host.id))
       }

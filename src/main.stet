@@ -54,6 +54,7 @@ fn add_routes(edit router: http.Router<Text>) {
   repairs.add_routes(edit router)
   clearing.add_routes(edit router)
   router.background(storms.run)
+  router.background(storms.run_for_doubts)
   router.health("/healthz", () => true)
 }
 

@@ -5,8 +5,9 @@ import server/db { Tx }
 import server/row
 import ./access { HostAccess }
 import ./changes { Change }
-import ./messages { Port }
+import ./messages { Port, Sequence }
 import ./storage
+import ./topology { Topology }
 import ./tree
 
 // A storm has settled once none of its host's hubs has reset for `settle_time`.
@@ -19,33 +20,17 @@ const settle_times_to_wait = 5
 data Departure is Row { device: Text, hub: Text?, port: Port?, left_with_hub: Bool }
 data Absence is Row { departure: Departure, left_at: Moment, storm_began_at: Moment }
 
-// Call this in the transaction that made the changes, with the tree that they led to.
-pub fn follow(edit tx: Tx, host: HostAccess, made: [Change], current: tree.Tree) {
+// Call this in the transaction that made the changes, with the topology that they led to.
+pub fn follow(edit tx: Tx, host: HostAccess, made: [Change], known: Topology) {
+  current = tree.of(known)
+  attached: List<Text> =
+    made.filter(change => change.kind is :attached).map(change => change.device)
+  record_returns(edit tx, host, attached, current)
+  record_departures(edit tx, host, departures(made, Set.of(attached)))
+  resolve_doubts(edit tx, host, known, current)
   if made.is_empty() { return }
 
   settle_time = settings.Given<Timing>.get().settle_time
-  attached: List<Text> =
-    made.filter(change => change.kind is :attached).map(change => change.device)
-  if not attached.is_empty() {
-    tx.execute("delete from {access.absences(host)} where device = any({attached})")
-    tx.execute("""
-      update {access.alerts(host)} set returned_at = now()
-      where returned_at is null and device = any({attached})
-      """)
-  }
-
-  gone = departures(made, Set.of(attached))
-  if not gone.is_empty() {
-    // The news that a device has gone can overtake the news that its hub has.
-    names = gone.map(departure => departure.device)
-    tx.execute("""
-      update {access.absences(host)} set left_with_hub = true
-      where not left_with_hub and left_at >= now() - {settle_time}
-        and hub in (select unnest({names}::text[]))
-      """)
-    _ = tx.insert_all(access.absences(host), gone)
-  }
-
   has_reset = made.any(change => change.kind is :reset)
   if has_reset {
     tx.execute("""
@@ -64,6 +49,67 @@ pub fn follow(edit tx: Tx, host: HostAccess, made: [Change], current: tree.Tree)
   }
 }
 
+data Return is Row { device: Text, was_awaited: Bool }
+data Doubt is Row { device: Text, hub_attached_at: Sequence }
+
+// A device that shows only because its hub does may have gone meanwhile. Its alert closes, but it's
+// in doubt until it's reported again.
+fn record_returns(edit tx: Tx, host: HostAccess, attached: [Text], current: tree.Tree) {
+  if attached.is_empty() { return }
+
+  absent = tx.execute_all<Return>("""
+    delete from {access.absences(host)} where device = any({attached})
+    returning device, alert_at is not null as was_awaited
+    """)
+  alerted = tx.execute_all<Return>("""
+    update {access.alerts(host)} set returned_at = now()
+    where returned_at is null and device = any({attached})
+    returning device, acknowledged_at is null or set_aside_under is not null as was_awaited
+    """)
+  doubts = (absent + alerted).filter_map(back => {
+    place = try current.places.get(back.device)
+    if not back.was_awaited or place.attached_at >= place.hub_attached_at { return none }
+    Doubt { device: back.device, hub_attached_at: place.hub_attached_at }
+  })
+
+  _ = tx.insert_all(access.doubts(host), doubts)
+}
+
+fn record_departures(edit tx: Tx, host: HostAccess, gone: [Departure]) {
+  if gone.is_empty() { return }
+
+  // The news that a device has gone can overtake the news that its hub has.
+  settle_time = settings.Given<Timing>.get().settle_time
+  names = gone.map(departure => departure.device)
+  tx.execute("""
+    update {access.absences(host)} set left_with_hub = true
+    where not left_with_hub and left_at >= now() - {settle_time}
+      and hub in (select unnest({names}::text[]))
+    """)
+  _ = tx.insert_all(access.absences(host), gone)
+}
+
+// A device that leaves while it's in doubt was missing all along, so its alert needs no storm. It
+// has a settle time to come back, since it may only have left with the news of its hub's reset.
+fn resolve_doubts(edit tx: Tx, host: HostAccess, known: Topology, current: tree.Tree) {
+  var back = List<Text>(), missing = List<Text>()
+  for Doubt { device, hub_attached_at } in tx.all<Doubt>("select * from {access.doubts(host)}") {
+    if known.is_seen_after(device, hub_attached_at) {
+      back.push(device)
+    } else if not current.has(device) {
+      missing.push(device)
+    }
+  }
+
+  if back.is_empty() and missing.is_empty() { return }
+  settle_time = settings.Given<Timing>.get().settle_time
+  tx.execute("delete from {access.doubts(host)} where device = any({back + missing})")
+  tx.execute("""
+    update {access.absences(host)} set alert_at = now() + {settle_time}
+    where device = any({missing})
+    """)
+}
+
 fn departures(made: [Change], attached: Set<Text>) -> List<Departure> {
   gone = made.filter(change => change.kind is :detached and not attached.has(change.device))
   names = Set.of(gone.map(change => change.device))
@@ -75,10 +121,21 @@ fn departures(made: [Change], attached: Set<Text>) -> List<Departure> {
   })
 }
 
-// Ends the host's storm, if it has one, with no alerts.
-pub fn call_off(edit tx: Tx, host: HostAccess) { tx.execute("delete from {access.storms(host)}") }
+// Ends the host's storm, if it has one, and raises no more alerts.
+pub fn call_off(edit tx: Tx, host: HostAccess) {
+  tx.execute("delete from {access.storms(host)}")
+  tx.execute("delete from {access.absences(host)} where alert_at is not null")
+}
 
 pub fn run() { access.storm_times().when_due_as_owner(settle) }
+pub fn run_for_doubts() { access.absence_times().when_due_as_owner(alert_again) }
+
+fn alert_again(host: HostAccess, edit tx: Tx, _device: Str) {
+  count = raise_alerts(edit tx, host, "alert_at <= now()")
+  tx.log_after_commit(
+    "devices on host {host.id} didn't return with their hub, and are missing: {count}"
+  )
+}
 
 fn settle(host: HostAccess, edit tx: Tx, _host_id: Str) {
   mark_due(edit tx, host, tree.of(storage.load(edit tx, host)))
@@ -92,7 +149,10 @@ fn settle(host: HostAccess, edit tx: Tx, _host_id: Str) {
 
   // These were unplugged on purpose, so no later storm would count them either.
   since = began_at - settings.Given<Timing>.get().settle_time
-  tx.execute("delete from {access.absences(host)} where left_at < {since} and not left_with_hub")
+  tx.execute("""
+    delete from {access.absences(host)}
+    where left_at < {since} and not left_with_hub and alert_at is null
+    """)
 }
 
 // Starts the wait of each device that would get an alert if a storm settled now. That stays true

@@ -91,6 +91,11 @@ pub fn Topology.report_on(self, hub: Str, port: Port) -> Report? {
   (try @hubs.get(hub)).reports.get(port)
 }
 
+// Whether news with a higher number has named the device, even if it has left that port again.
+pub fn Topology.is_seen_after(self, device: Str, sequence: Sequence) -> Bool {
+  max(@sightings.get(device)?.sequence else 0, @losses.get(device)?.sequence else 0) > sequence
+}
+
 // Returns the number that followed the latest reset above this hub, wherever it was then. That's no
 // later than `attached_at`, the number that put it where it is now.
 pub fn Topology.cut_off_at(self, hub: Str, attached_at: Sequence) -> Sequence {

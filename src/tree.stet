@@ -17,6 +17,8 @@ pub data Place {
   attached_at: Sequence,
   // The number that followed the latest reset of any hub that is or was above the device.
   reset_above_at: Sequence,
+  // The highest number that put any hub above the device in its place.
+  hub_attached_at: Sequence = 0,
 }
 
 pub fn Tree.has(self, device: Str) -> Bool { @roots.has(device) or @places.has(device) }
@@ -90,6 +92,7 @@ pub fn place_of(topology: Topology, places: Map<Name, Place>, device: Name) -> P
     ..here,
     depth: above.depth + 1,
     reset_above_at: max(here.reset_above_at, above.reset_above_at),
+    hub_attached_at: max(above.attached_at, above.hub_attached_at),
   }
 }
 

@@ -11,7 +11,6 @@ import ./repairs
 import ./storage
 import ./storms
 import ./topology { Topology }
-import ./tree
 
 // The largest upload to a full host takes about a second, and more on a slow machine.
 pub const cpu_limit = 10s
@@ -45,14 +44,14 @@ fn upload(agent: Agent, edit tx: Tx, sent: Upload) -> Receipt {
   claim before repairs.reopen(_, host, made) { storms.follow(_, host, made, _) returned _ }
 
   host = access.host_of_agent(edit tx, agent)
-  (receipt, made, current) = storage.update(edit tx, host, known => {
+  (receipt, made, updated) = storage.update(edit tx, host, known => {
     limit_resets(known, sent)
     before = copy known
-    (intake.apply(edit known, sent), changes.between(before, known), tree.of(known))
+    (intake.apply(edit known, sent), changes.between(before, known), copy known)
   })
 
   history.record(edit tx, host, made)
-  storms.follow(edit tx, host, made, current)
+  storms.follow(edit tx, host, made, updated)
   repairs.reopen(edit tx, host, made)
   receipt
 }
