@@ -4,6 +4,8 @@ import sim
 import server/db { Schema }
 import server/scenarios { TestClient, anonymous, kill, start, wait }
 import server/test_db
+import ./broken_host { upload }
+import ./calm_host { reset_of }
 import ./database
 import ./lab { on, with_server }
 import ./main
@@ -160,6 +162,42 @@ test "a power cut that's reported from the bottom up may take a minute at each l
     ])
     wait(62s)
     expect lab.alerted(admin, "?show=all") == "probe c"
+  })
+}
+
+test "a device that was taken off an unplugged hub gets no alert from a later storm" {
+  with_server(() => {
+    admin = lab.log_in("admin")
+    agent = calm_host.add(admin)
+    upload(agent, [], [on("root", 1, none, 8)])
+    calm_host.pass(5m)
+    upload(
+      agent,
+      [],
+      [on("root", 1, "a", 9), on("a", 1, none, 10), on("a", 2, "c", 11), on("c", 1, "probe", 12)],
+    )
+    gap = each(5m, 61s, 59s, 30s)
+    calm_host.pass(gap)
+    if each(false, true) {
+      upload(agent, reset_of("d"), [])
+    } else {
+      upload(agent, reset_of("root"), [])
+      upload(
+        agent,
+        [],
+        [
+          on("root", 1, "a", 13, generation: 1),
+          on("root", 2, "b", 14, generation: 1),
+          on("root", 3, "d", 15, generation: 1),
+          on("a", 2, "c", 16),
+          on("c", 1, "probe", 17),
+          on("b", 1, "phone", 18),
+        ],
+      )
+    }
+
+    calm_host.settle()
+    expect lab.alerted(admin, "?show=all") == if gap < 1m { "disk" } else { "" }
   })
 }
 
