@@ -277,6 +277,42 @@ test "a device that a storm took has an open alert until it's back, however its 
   })
 }
 
+test "a storm raises no alert for what was unplugged on purpose before it" (seed: Seed) {
+  set_time_limit(5m)
+  lab.with_setting(settle_time, () => {
+    admin = lab.log_in("admin")
+    agent = add_host(admin, "bench-1")
+    var rng = random.new(u64(seed)), real = Bench { agent: :reports_every_reset }
+    real.plug_some(edit rng, 100)
+    upload(agent, real.sent)
+    for _ in 0..4 {
+      hub = rng.choice(real.plugged.keys().filter(it => it < bench.hub_count and real.is_live(it)))
+        else break
+      (told, (parent, port)) = (real.sent.size, real.plugged[hub])
+      real.unplug(hub)
+      upload(agent, real.sent[told..])
+      wait(tick * rng.below(5))
+
+      real.take_some_away(edit rng)
+      real.plug(hub, parent, port)
+      for part in bench.jumbled(edit rng, real.sent[told..]).chunks(1 + rng.below(12)) {
+        upload(agent, part)
+      }
+
+      wait(tick * 3)
+    }
+
+    (before, told) = (copy real, real.sent.size)
+    real.reset(rng.below(bench.hub_count))
+    upload(agent, real.sent[told..] + [faulty_reset(1)])
+    wait(tick * 3)
+    lost =
+      before.plugged.keys().filter(device => before.is_live(device) and not real.is_live(device))
+    expect alerts_of(admin, 1).map(alert => alert.device).sorted()
+      == lost.map(device => "{device}").sorted()
+  })
+}
+
 // ## NOTES.md's rules, for someone who watches the tree after each upload
 
 data Watch {

@@ -162,6 +162,23 @@ def passing_devices(admin, has_resets):
     assert [each["device"] for each in tree(admin, host_id)] == ["root", "device21999"]
 
 
+def replugged_hub(admin, rounds):
+    """A hub is unplugged on purpose with 250 devices, and comes back with others."""
+    host_id, key = add_host(admin, f"replugged-{rounds}")
+    hubs = [{"hub": hub, "ports": 250, "is_root": hub == "root"} for hub in ["root", "a", "b"]]
+    ok("POST", "/uploads", key, {"hubs": hubs, "notifications": [on("root", 2, "b", 1), on("b", 1, "phone", 2)]})
+    for first in range(1_000, 1_000 * (rounds + 1), 1_000):
+        ok("POST", "/uploads", key, {"notifications": [on("root", 1, None, first)]})
+        news = [on("a", port, f"device{first + port}", first + 1 + port) for port in range(1, 251)]
+        ok("POST", "/uploads", key, {"notifications": [on("root", 1, "a", first + 1)] + news})
+
+    time.sleep(6)
+    ok("POST", "/uploads", key, {"resets": [{"hub": "b", "generation": 1}]})
+    wait_until(lambda: open_alerts(admin, f"host_id={host_id}"))
+    alerted = [each["device"] for each in open_alerts(admin, f"host_id={host_id}")]
+    assert alerted == ["phone"], f"{len(alerted)} alerts"
+
+
 @contextlib.contextmanager
 def two_servers():
     """Gives the admin's token."""
@@ -182,6 +199,7 @@ def run_all(admin):
     fullest_host(admin)
     timed("22,000 devices on one port", lambda: passing_devices(admin, has_resets=True))
     timed("the same with no resets", lambda: passing_devices(admin, has_resets=False))
+    timed("10,000 devices taken off a hub", lambda: replugged_hub(admin, 41))
 
 
 if __name__ == "__main__":
