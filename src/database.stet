@@ -191,5 +191,36 @@ pub Migrations is db.Schema {
         where alert_at is not null
         """,
     ),
+    // This is when the hub that a device left along with first returned without it.
+    db.step(
+      "add_absence_hub_back_at",
+      """
+        alter table absence
+          add column hub_back_at timestamptz,
+          add column is_hub boolean not null default false
+        """,
+    ),
+    // The history has a hub's return unless it was cleared, and then a port still reports that hub.
+    db.step(
+      "fill_absence_hub_back_at",
+      """
+        update absence set is_hub = true
+        from hub where hub.host_id = absence.host_id and name = device;
+        update absence set hub_back_at = back.at
+        from (
+          select host_id, device, max(at) as at from tree_change where kind = 'attached' group by 1, 2
+        ) back
+        where left_with_hub and back.host_id = absence.host_id and back.device = hub and at > left_at;
+        update absence set hub_back_at = left_at
+        where left_with_hub and hub_back_at is null and (host_id, hub) in (
+          select host_id, device from port_report except select host_id, device from absence)
+        """,
+    ),
+    db.step(
+      "index_absent_hubs",
+      """
+        create index concurrently if not exists absent_hub on absence (host_id, left_at) where is_hub
+        """,
+    ),
   ]
 }

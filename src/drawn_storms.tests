@@ -327,9 +327,18 @@ data Watch {
   alerts: List<Alert> = [],
 }
 
-data Departure { at: Int, place: Place, is_with_hub: Bool = false, due_since: Int? = none }
+data Departure {
+  at: Int,
+  place: Place,
+  is_with_hub: Bool = false,
+  hub_back_at: Int? = none,
+  is_on_purpose: Bool = false,
+  due_since: Int? = none,
+}
 
 fn Watch.see(edit self, now: Int, sent: [Message], shown: Map<Text, Place>) {
+  for device in @gone.keys() { @gone[device].is_on_purpose = @is_on_purpose(device, now) }
+
   for message in sent.sorted_by(message => message is :notification(_)) {
     (hub, generation) = match message {
       :reset(reset) => (reset.hub, reset.generation)
@@ -353,6 +362,9 @@ fn Watch.see(edit self, now: Int, sent: [Message], shown: Map<Text, Place>) {
   for _, edit left in @gone {
     has_hub_left = @shown.has(left.place.hub) and not shown.has(left.place.hub)
     if has_hub_left and now - left.at <= ticks_within_settle_time { left.is_with_hub = true }
+    if left.is_with_hub and shown.has(left.place.hub) {
+      left.hub_back_at = left.hub_back_at else now
+    }
   }
 
   returned = shown.keys().filter(device => not @shown.has(device))
@@ -421,15 +433,30 @@ fn Watch.check_alerts(edit self, now: Int, listed: [Alert]) {
   }
 }
 
+// The hub that it left along with came back, and no storm began in time for that to be from a cut.
+fn Watch.is_on_purpose(self, device: Text, now: Int) -> Bool {
+  left = @gone.get(device) else return false
+  if left.is_on_purpose or not left.is_with_hub { return left.is_on_purpose }
+  back_at = left.hub_back_at else return @is_on_purpose(left.place.hub, now)
+  (@resets_at.first() else now) - back_at > ticks_within_settle_time
+}
+
 // Only a hub's return can make a later storm count a device that an earlier one has passed over.
 fn Watch.may_be_alerted(self) -> List<Text> {
-  @gone.filter((_, left) => left.is_with_hub or left.at >= @settled_at).keys().sorted()
+  @gone
+    .filter((device, left) => {
+      @in_doubt.has(device)
+        or (not left.is_on_purpose and (left.is_with_hub or left.at >= @settled_at))
+    })
+    .keys()
+    .sorted()
 }
 
 fn Watch.is_due(self, device: Text) -> Bool {
   left = @gone.get(device) else return false
+  if left.is_on_purpose { return false }
   left.at >= @resets_at[0] - ticks_within_settle_time
-    or (left.is_with_hub and (@shown.has(left.place.hub) or @is_due(left.place.hub)))
+    or (left.is_with_hub and (left.hub_back_at is not none or @is_due(left.place.hub)))
 }
 
 // One host's real hubs, its agent's messages that are still on their way, and its watcher.
@@ -509,7 +536,9 @@ fn check_rules(seed: Seed, has_faulty_hub: Bool, events: Events) {
       }
     }
 
-    for host in hosts {
+    for edit host in hosts {
+      // A reset makes the server forget what was unplugged on purpose.
+      host.deliver(admin, 40, [faulty_reset(1_000)])
       expect alerts_of(admin, host.id, "open") == host.watch.alerts.filter(alert => alert.is_open())
       kept = test_db.rows("select device from absence where host_id = {host.id} order by device")
       expect kept.filter_map(row => row[0]) == host.watch.may_be_alerted()

@@ -3,10 +3,9 @@ import settings
 import sql { Row }
 import server/db { Tx }
 import server/row
-import ./access { HostAccess }
+import ./access { Absences, HostAccess }
 import ./changes { Change }
 import ./messages { Port, Sequence }
-import ./storage
 import ./topology { Topology }
 import ./tree
 
@@ -17,21 +16,24 @@ pub data Timing { settle_time: Duration }
 const settle_times_to_wait = 5
 
 // A device that has left the tree, hasn't come back, and has had no alert for that.
-data Departure is Row { device: Text, hub: Text?, port: Port?, left_with_hub: Bool }
-data Absence is Row { departure: Departure, left_at: Moment, storm_began_at: Moment }
+data Departure is Row { device: Text, hub: Text?, port: Port?, is_hub: Bool, left_with_hub: Bool }
 
 // Call this in the transaction that made the changes, with the topology that they led to.
 pub fn follow(edit tx: Tx, host: HostAccess, made: [Change], known: Topology) {
   current = tree.of(known)
   attached: List<Text> =
     made.filter(change => change.kind is :attached).map(change => change.device)
+  hubs = attached.filter(device => known.hubs.has(device))
+  has_reset = made.any(change => change.kind is :reset)
+  if has_reset or not hubs.is_empty() { forget_unplugged(edit tx, host) }
+
+  record_hub_returns(edit tx, host, hubs)
   record_returns(edit tx, host, attached, current)
-  record_departures(edit tx, host, departures(made, Set.of(attached)))
+  record_departures(edit tx, host, departures(made, Set.of(attached), known))
   resolve_doubts(edit tx, host, known, current)
   if made.is_empty() { return }
 
   settle_time = settings.Given<Timing>.get().settle_time
-  has_reset = made.any(change => change.kind is :reset)
   if has_reset {
     tx.execute("""
       insert into {access.storms(host)} (began_at, settles_at) values (now(), now() + {settle_time})
@@ -39,7 +41,7 @@ pub fn follow(edit tx: Tx, host: HostAccess, made: [Change], known: Topology) {
       """)
   }
 
-  mark_due(edit tx, host, current)
+  mark_due(edit tx, host)
 
   // A storm only goes on if a reset arrives in each settle time, so no wait needs a timer.
   if not has_reset { return }
@@ -47,6 +49,31 @@ pub fn follow(edit tx: Tx, host: HostAccess, made: [Change], known: Topology) {
   if count > 0 {
     tx.log_after_commit("a storm on host {host.id} is going on, and devices are missing: {count}")
   }
+}
+
+// A hub that loses power only reports its reset when it's back. So what left along with it counts,
+// however long ago that was, in a storm that's going on now or begins within a settle time.
+fn record_hub_returns(edit tx: Tx, host: HostAccess, hubs: [Text]) {
+  if hubs.is_empty() { return }
+
+  tx.execute("""
+    update {access.absences(host)} set hub_back_at = now()
+    where left_with_hub and hub_back_at is null and (hub in (select unnest({hubs}::text[]))) is true
+    """)
+}
+
+// If no such storm came, what the hub returned without was unplugged on purpose, at any depth.
+// There may be any number of those, so only the hubs among them are loaded.
+fn forget_unplugged(edit tx: Tx, host: HostAccess) {
+  settle_time = settings.Given<Timing>.get().settle_time
+  is_late: sql.Where<Absences> = "hub_back_at < now() - {settle_time}"
+  absences = access.absences(host).where("due_since is null")
+  hubs = all_that_left_with(edit tx, absences.where("is_hub").read_only(), is_late)
+  tx.execute("""
+    delete from {absences}
+    where alert_at is null
+      and ({is_late} or (left_with_hub and hub in (select unnest({hubs}::text[]))))
+    """)
 }
 
 data Return is Row { device: Text, was_awaited: Bool }
@@ -110,13 +137,14 @@ fn resolve_doubts(edit tx: Tx, host: HostAccess, known: Topology, current: tree.
     """)
 }
 
-fn departures(made: [Change], attached: Set<Text>) -> List<Departure> {
+fn departures(made: [Change], attached: Set<Text>, known: Topology) -> List<Departure> {
   gone = made.filter(change => change.kind is :detached and not attached.has(change.device))
   names = Set.of(gone.map(change => change.device))
   gone.map(change => Departure {
     device: change.device,
     hub: change.hub,
     port: change.port,
+    is_hub: known.hubs.has(change.device),
     left_with_hub: change.hub is some(hub) and names.has(hub),
   })
 }
@@ -138,7 +166,7 @@ fn alert_again(host: HostAccess, edit tx: Tx, _device: Str) {
 }
 
 fn settle(host: HostAccess, edit tx: Tx, _host_id: Str) {
-  mark_due(edit tx, host, tree.of(storage.load(edit tx, host)))
+  mark_due(edit tx, host)
   count = raise_alerts(edit tx, host, "due_since is not null")
   if count > 0 {
     tx.log_after_commit("a storm on host {host.id} has settled, and devices are missing: {count}")
@@ -157,17 +185,13 @@ fn settle(host: HostAccess, edit tx: Tx, _host_id: Str) {
 
 // Starts the wait of each device that would get an alert if a storm settled now. That stays true
 // until the device returns, since a hub that leaves again is then one that the storm took.
-fn mark_due(edit tx: Tx, host: HostAccess, current: tree.Tree) {
-  settle_time = settings.Given<Timing>.get().settle_time
-  absences = tx.all<Absence>("""
-    select absence.*, began_at as storm_began_at from {access.storms(host)}, {access.absences(host)}
-    where due_since is null and (left_with_hub or left_at >= began_at - {settle_time})
-    """)
-  began_at = absences.first()?.storm_began_at else return
+fn mark_due(edit tx: Tx, host: HostAccess) {
+  began_at = tx.one<Moment>("select began_at from {access.storms(host)}") else return
 
   // The news that a device has gone can overtake the news of the reset that caused it.
-  since = began_at - settle_time
-  names = taken_by_storm(absences, since, current).map(absence => absence.departure.device)
+  since = began_at - settings.Given<Timing>.get().settle_time
+  absences = access.absences(host).where("due_since is null").read_only()
+  names = all_that_left_with(edit tx, absences, "greatest(left_at, hub_back_at) >= {since}")
   if names.is_empty() { return }
 
   tx.execute("""
@@ -178,7 +202,7 @@ fn mark_due(edit tx: Tx, host: HostAccess, current: tree.Tree) {
 }
 
 // Turns the absences that are `ready` into alerts, and returns how many there were.
-fn raise_alerts(edit tx: Tx, host: HostAccess, ready: sql.Fragment<Absence>) -> Size {
+fn raise_alerts(edit tx: Tx, host: HostAccess, ready: sql.Where<Absences>) -> Size {
   lost = tx.execute_all<NewAlert>("""
     delete from {access.absences(host)} where {ready}
     returning device, hub, port, left_at as missing_since
@@ -189,30 +213,24 @@ fn raise_alerts(edit tx: Tx, host: HostAccess, ready: sql.Fragment<Absence>) -> 
 
 data NewAlert is Row { device: Text, hub: Text?, port: Port?, missing_since: Moment }
 
-// A hub that the storm took counts with all that left along with it.
-fn taken_by_storm(absences: [Absence], since: Moment, current: tree.Tree) -> List<Absence> {
-  var pending = List<Text>(), left_with = Map<Text, List<Text>>()
-  for absence in absences {
-    Departure { device, hub, left_with_hub, .. } = absence.departure
-    if absence.is_due_to_storm(since, current) {
-      pending.push(device)
-    } else if left_with_hub and hub is some(name) {
-      left_with.get_or_insert(name, []).push(device)
-    }
-  }
+data Link is Row { device: Text, hub: Text }
 
-  var taken = Set<Text>()
+// Returns the devices that are `picked`, and all that left along with them, at any depth.
+fn all_that_left_with(
+  edit tx: Tx,
+  absences: sql.Rows<Absences>,
+  picked: sql.Where<Absences>,
+) -> List<Text> {
+  var pending = tx.all<Text>("select device from {absences.where(picked)}")
+  if pending.is_empty() { return [] }
+
+  var left_with = Map<Text, List<Text>>(), found = Set<Text>()
+  links = tx.all<Link>("select device, hub from {absences} where left_with_hub and hub is not null")
+  for Link { device, hub } in links { left_with.get_or_insert(hub, []).push(device) }
   while pending.pop() is some(device) {
     if left_with.swap_remove(device) is some(below) { pending.append(below) }
-    taken.add(device)
+    found.add(device)
   }
 
-  absences.filter(absence => taken.has(absence.departure.device))
-}
-
-// A hub that loses power for long only reports its reset when it's back, so its devices count
-// however long ago they left.
-fn Absence.is_due_to_storm(self, since: Moment, current: tree.Tree) -> Bool {
-  @left_at >= since
-    or (@departure.left_with_hub and @departure.hub is some(hub) and current.has(hub))
+  found.keys()
 }

@@ -201,6 +201,65 @@ test "a device that was taken off an unplugged hub gets no alert from a later st
   })
 }
 
+test "nor does one further down, even if the hub returns from a power cut later" {
+  with_server(() => {
+    admin = lab.log_in("admin")
+    agent = calm_host.add(admin)
+    upload(agent, [], [on("root", 1, none, 8)])
+    upload(agent, [], [on("root", 1, "a", 9), on("a", 1, "disk", 10), on("a", 2, none, 11)])
+    if each(false, true) { calm_host.pass(5m) }
+    upload(agent, [], [on("root", 1, none, 12)])
+    calm_host.pass(5m)
+    upload(agent, reset_of("a") + reset_of("c"), [on("root", 1, "a", 13), on("root", 4, "c", 14)])
+    calm_host.settle()
+    expect lab.alerted(admin, "?show=all") == "disk"
+  })
+}
+
+test "a device that was taken off an unplugged hub keeps the alert that it had" {
+  with_server(() => {
+    admin = lab.log_in("admin")
+    agent = calm_host.add(admin)
+    upload(agent, reset_of("d"), [on("root", 2, none, 8)])
+    calm_host.settle()
+    upload(agent, [], [on("root", 2, "b", 9), on("b", 1, none, 10)])
+    calm_host.pass(5m)
+    upload(agent, reset_of("d", 2), [])
+    calm_host.settle()
+    expect lab.alerted(admin, "?show=all") == "phone b" and lab.alerted(admin) == "phone"
+  })
+}
+
+test "what an older build kept of such devices raises no alert, and a cut that's going on does" {
+  // "a" and "b" are back without their devices, and only a's return is still in the history.
+  inserts: List<Sql> = [
+    "insert into host (name) values ('bench-1')",
+    """
+      insert into hub values (1, 'root', 4, true, 0, 1), (1, 'a', 4, false, 0, null),
+        (1, 'b', 4, false, 0, null), (1, 'c', 4, false, 0, null), (1, 'd', 4, false, 0, null)
+      """,
+    "insert into port_report values (1, 'root/2', 'root', 2, 1, 'b')",
+    "insert into sighting values (1, 'b', 'root', 2, 1, false)",
+    """
+      insert into tree_change (host_id, at, kind, device)
+      values (1, now() + interval '5 minutes', 'attached', 'a')
+      """,
+    """
+      insert into absence values (1, 'c', 'a', 2, true, now()), (1, 'probe', 'c', 1, true, now()),
+        (1, 'phone', 'b', 1, true, now()), (1, 'a', 'root', 1, false, now() + interval '10 minutes'),
+        (1, 'cam', 'a', 3, true, now() + interval '10 minutes')
+      """,
+  ]
+
+  old_steps = database.Migrations.steps[..17]
+  test_db.run(main.main, old_steps, settings: lab.first_admin, inserts: inserts, () => {
+    admin = lab.log_in("admin")
+    upload(lab.new_agent(admin, 1), reset_of("a"), [on("root", 1, "a", 2), on("root", 3, "c", 3)])
+    calm_host.settle()
+    expect lab.alerted(admin) == "cam"
+  })
+}
+
 // For 20 minutes the hub "b" resets every 20 seconds, and its phone is back 10 seconds after each.
 data LongStorm { agent: TestClient, began: Moment, steps: Size = 0, sequence: Sequence = 6 }
 
