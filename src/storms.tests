@@ -4,7 +4,7 @@ import sim
 import server/db { Schema }
 import server/scenarios { TestClient, anonymous, kill, start, wait }
 import server/test_db
-import ./broken_host { upload }
+import ./broken_host { listed, upload }
 import ./calm_host { reset_of }
 import ./database
 import ./lab { on, with_server }
@@ -162,6 +162,67 @@ test "a power cut that's reported from the bottom up may take a minute at each l
     ])
     wait(62s)
     expect lab.alerted(admin, "?show=all") == "probe c"
+  })
+}
+
+// "a" and "b" are reported gone, and "b" is first if the gap is negative.
+fn cut_a_and_b(agent: TestClient, gap: Duration) {
+  var news: List<Notification> = [on("root", 1, none, 8), on("root", 2, none, 9)]
+  if gap < 0s { news.reverse() }
+  upload(agent, [], [news[0]])
+  calm_host.pass(max(gap, 0s - gap))
+  upload(agent, [], [news[1]])
+}
+
+fn all_of_a(generation: Generation) -> List<Notification> {
+  [
+    on("root", 1, "a", 10),
+    on("a", 1, "disk", 11, generation),
+    on("a", 2, "c", 12, generation),
+    on("c", 1, "probe", 13),
+  ]
+}
+
+test "a hub that left within a minute of one that returns from a cut gets an alert" {
+  set_time_limit(120s)
+  with_server(() => {
+    admin = lab.log_in("admin")
+    agent = calm_host.add(admin)
+    gap = each(30s, -30s, 59s, -59s, 61s, -61s, 2m)
+    cut_a_and_b(agent, gap)
+    calm_host.pass(150s)
+    if each(false, true) { upload(agent, reset_of("d"), []) }
+    for _ in 0..2 { calm_host.pass(75s) }
+    expect lab.alerted(admin) == ""
+
+    if each(false, true) {
+      upload(agent, [], all_of_a(1)[..1])
+      calm_host.pass(30s)
+    }
+
+    upload(agent, reset_of("a"), all_of_a(1))
+    calm_host.settle()
+    is_together = -1m < gap < 1m
+    expect lab.alerted(admin, "?show=all") == if is_together { "phone b" } else { "" }
+    if is_together {
+      left_at = admin.get("/hosts/1/history?device=b").text_at("items.0.at")
+      expect lab.column(admin.get("/alerts"), "items", "missing_since") == "{left_at} {left_at}"
+      expect listed(admin) == ["b 2 root/2"]
+    }
+  })
+}
+
+test "it gets none if that hub's return isn't from a cut" {
+  with_server(() => {
+    admin = lab.log_in("admin")
+    agent = calm_host.add(admin)
+    cut_a_and_b(agent, 30s)
+    calm_host.pass(5m)
+    upload(agent, [], all_of_a(0))
+    calm_host.pass(each(61s, 5m))
+    upload(agent, reset_of("d"), [])
+    calm_host.settle()
+    expect lab.alerted(admin, "?show=all") == ""
   })
 }
 
