@@ -225,6 +225,52 @@ test "a storm that never ends leaves one alert for each device that it took, and
   })
 }
 
+test "a power cut leaves one alert for each hub that it killed, and for all that was on it" (
+  seed: Seed,
+) {
+  set_time_limit(5m)
+  lab.with_setting(settle_time, () => {
+    admin = lab.log_in("admin")
+    agent = add_host(admin, "bench-1")
+    var rng = random.new(u64(seed)), real = Bench { agent: :reports_every_reset }
+    for hub in 1..=2 { real.plug(hub, 0, hub) }
+    real.plug_some(edit rng, 100)
+    upload(agent, real.sent)
+    if rng.below(2) == 0 {
+      real.unplug(3)  // This is on purpose.
+      upload(agent, real.sent)
+      wait(tick * 3)
+    }
+
+    // The news arrives in any order, but all of it within the settle time.
+    before = copy real
+    var hubs = real.plugged.keys().filter(it => it < bench.hub_count and real.is_live(it))
+    rng.shuffle(edit hubs)
+    for hub in hubs {
+      real.unplug(hub)
+      upload(agent, real.sent)
+      wait(1s * rng.below(3))
+    }
+
+    // Another hub's storm may come and go before the power is back.
+    wait(tick * 3)
+    if rng.below(2) == 0 { upload(agent, [faulty_reset(1)]) }
+    wait(tick * (3 + rng.below(10)))
+    expect alerts_of(admin, 1).is_empty()
+
+    (told, survivor) = (real.sent.size, 1 + rng.below(2))
+    real.power_up(survivor, before.plugged[survivor])
+    for part in bench.jumbled(edit rng, real.sent[told..]).chunks(1 + rng.below(3)) {
+      upload(agent, part)
+    }
+
+    wait(tick * 3)
+    lost = before.plugged.keys().filter(it => before.is_live(it) and not real.is_live(it))
+    expect alerts_of(admin, 1).map(alert => alert.device).sorted()
+      == lost.map(device => "{device}").sorted()
+  })
+}
+
 // Unplugs each device that's below an unplugged hub, one time in three.
 fn Bench.take_some_away(edit self, edit rng: random.Rng) {
   for device in @plugged.keys() {
