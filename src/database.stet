@@ -222,5 +222,30 @@ pub Migrations is db.Schema {
         create index concurrently if not exists absent_hub on absence (host_id, left_at) where is_hub
         """,
     ),
+    // This is when a hub that left at about the same time last returned.
+    db.step(
+      "add_absence_cut_ended_at",
+      """
+        alter table absence
+          add column cut_ended_at timestamptz,
+          add column is_closed boolean not null default false
+        """,
+    ),
+    // Older builds deleted a hub's absence when a storm raised its alert, or passed over it.
+    db.step(
+      "restore_absent_hubs",
+      """
+        insert into absence (host_id, device, hub, port, left_with_hub, left_at, is_hub, is_closed)
+        select host_id, device, hub, port, false, at, true,
+          (host_id, device) in (select host_id, device from alert where returned_at is null)
+        from (
+          select distinct on (host_id, device) * from tree_change
+          where kind <> 'reset' and (host_id, device) in (select host_id, name from hub)
+          order by host_id, device, id desc
+        ) latest
+        where kind = 'detached'
+        on conflict do nothing
+        """,
+    ),
   ]
 }

@@ -367,6 +367,7 @@ data Watch {
   resets_at: List<Int> = [],  // The ticks of this storm's resets.
   settled_at: Int = 0,
   gone: Map<Text, Departure> = Map(),
+  returns: List<Return> = [],
   numbers: Map<Text, Int> = Map(),  // The highest that has named each device.
   // Their alerts closed only because a hub above them showed, and this is that hub's number.
   in_doubt: Map<Text, Int> = Map(),
@@ -380,6 +381,13 @@ data Departure {
   hub_back_at: Int? = none,
   is_on_purpose: Bool = false,
   due_since: Int? = none,
+  has_alert: Bool = false,
+}
+
+data Return { left_at: Int, back_at: Int }
+
+fn is_hub(device: Str) -> Bool {
+  bench.declarations().any(declaration => declaration.hub == device)
 }
 
 fn Watch.see(edit self, now: Int, sent: [Message], shown: Map<Text, Place>) {
@@ -403,6 +411,12 @@ fn Watch.see(edit self, now: Int, sent: [Message], shown: Map<Text, Place>) {
   }
 
   @in_doubt.retain((device, number) => not @shown.has(device) or @numbers[device] < number)
+  for device, left in @gone {
+    if is_hub(device) and shown.has(device) {
+      @returns.push(Return { left_at: left.at, back_at: now })
+    }
+  }
+
   for device, place in @shown { @gone[device] = Departure { at: now, place } }
   @gone.retain((device, _) => not shown.has(device))
   for _, edit left in @gone {
@@ -435,7 +449,7 @@ fn Watch.highest_number_down_to(self, device: Text) -> Int {
 
 fn Watch.add_alert(edit self, device: Text) {
   @alerts.push(Alert { device, place: @gone[device].place })
-  _ = @gone.swap_remove(device)
+  @gone[device].has_alert = true
   _ = @in_doubt.swap_remove(device)
 }
 
@@ -446,6 +460,7 @@ fn Watch.pass_time(edit self, now: Int, listed: [Alert]) {
   })
 
   var lost = @gone.keys().filter(name => still_missing.has(name) or (has_settled and @is_due(name)))
+  lost.retain(device => not @gone[device].has_alert)
   lost.sort()
 
   // Those that need no storm have their own times within a tick.
@@ -463,7 +478,7 @@ fn Watch.pass_time(edit self, now: Int, listed: [Alert]) {
 // An alert may come at any time within its limits, so this takes each one as the server lists it.
 fn Watch.check_alerts(edit self, now: Int, listed: [Alert]) {
   for device in @gone.keys() {
-    is_due = not @resets_at.is_empty() and @is_due(device)
+    is_due = not @resets_at.is_empty() and not @gone[device].has_alert and @is_due(device)
     @gone[device].due_since = if is_due { some(@gone[device].due_since else now) } else { none }
   }
 
@@ -471,6 +486,7 @@ fn Watch.check_alerts(edit self, now: Int, listed: [Alert]) {
     left = @gone.get(alert.device) else break
     expect tick * (now - (left.due_since else now)) >= shortest_wait
     @add_alert(alert.device)
+    @gone[alert.device].due_since = none
   }
 
   expect listed == @alerts
@@ -491,8 +507,8 @@ fn Watch.is_on_purpose(self, device: Text, now: Int) -> Bool {
 fn Watch.may_be_alerted(self) -> List<Text> {
   @gone
     .filter((device, left) => {
-      @in_doubt.has(device)
-        or (not left.is_on_purpose and (left.is_with_hub or left.at >= @settled_at))
+      if left.has_alert or left.is_on_purpose { return @in_doubt.has(device) }
+      is_hub(device) or left.is_with_hub or left.at >= @settled_at or @in_doubt.has(device)
     })
     .keys()
     .sorted()
@@ -501,7 +517,13 @@ fn Watch.may_be_alerted(self) -> List<Text> {
 fn Watch.is_due(self, device: Text) -> Bool {
   left = @gone.get(device) else return false
   if left.is_on_purpose { return false }
-  left.at >= @resets_at[0] - ticks_within_settle_time
+  since = @resets_at[0] - ticks_within_settle_time
+  was_in_cut = @returns.any(other => {
+    other.back_at >= since and (left.at - other.left_at).abs() <= ticks_within_settle_time
+  })
+
+  left.at >= since
+    or (is_hub(device) and was_in_cut)
     or (left.is_with_hub and (left.hub_back_at is not none or @is_due(left.place.hub)))
 }
 
@@ -586,7 +608,9 @@ fn check_rules(seed: Seed, has_faulty_hub: Bool, events: Events) {
       // A reset makes the server forget what was unplugged on purpose.
       host.deliver(admin, 40, [faulty_reset(1_000)])
       expect alerts_of(admin, host.id, "open") == host.watch.alerts.filter(alert => alert.is_open())
-      kept = test_db.rows("select device from absence where host_id = {host.id} order by device")
+      kept = test_db.rows(
+        "select device from absence where host_id = {host.id} and not is_closed order by device"
+      )
       expect kept.filter_map(row => row[0]) == host.watch.may_be_alerted()
     }
   })

@@ -15,7 +15,7 @@ pub data Timing { settle_time: Duration }
 // While a storm goes on, a device waits this many settle times for its alert.
 const settle_times_to_wait = 5
 
-// A device that has left the tree, hasn't come back, and has had no alert for that.
+// A device that has left the tree. Its absence lasts until it's back, or is closed.
 data Departure is Row { device: Text, hub: Text?, port: Port?, is_hub: Bool, left_with_hub: Bool }
 
 // Call this in the transaction that made the changes, with the topology that they led to.
@@ -27,8 +27,9 @@ pub fn follow(edit tx: Tx, host: HostAccess, made: [Change], known: Topology) {
   has_reset = made.any(change => change.kind is :reset)
   if has_reset or not hubs.is_empty() { forget_unplugged(edit tx, host) }
 
-  record_hub_returns(edit tx, host, hubs)
+  left_at = times_of_leaving(edit tx, host, hubs)
   record_returns(edit tx, host, attached, current)
+  record_hub_returns(edit tx, host, hubs, left_at)
   record_departures(edit tx, host, departures(made, Set.of(attached), known))
   resolve_doubts(edit tx, host, known, current)
   if made.is_empty() { return }
@@ -51,14 +52,28 @@ pub fn follow(edit tx: Tx, host: HostAccess, made: [Change], known: Topology) {
   }
 }
 
-// A hub that loses power only reports its reset when it's back. So what left along with it counts,
-// however long ago that was, in a storm that's going on now or begins within a settle time.
-fn record_hub_returns(edit tx: Tx, host: HostAccess, hubs: [Text]) {
+fn times_of_leaving(edit tx: Tx, host: HostAccess, hubs: [Text]) -> List<Moment> {
+  if hubs.is_empty() { return [] }
+  tx.all<Moment>("select distinct left_at from {access.absences(host)} where device = any({hubs})")
+}
+
+// A hub that loses power only reports its reset when it's back. So it has returned from a cut if a
+// storm is going on, or begins within a settle time. That storm counts what left along with it, and
+// the hubs that left at about the same time, however long ago that was.
+fn record_hub_returns(edit tx: Tx, host: HostAccess, hubs: [Text], left_at: [Moment]) {
   if hubs.is_empty() { return }
 
   tx.execute("""
     update {access.absences(host)} set hub_back_at = now()
     where left_with_hub and hub_back_at is null and (hub in (select unnest({hubs}::text[]))) is true
+    """)
+
+  settle_time = settings.Given<Timing>.get().settle_time
+  tx.execute("""
+    update {access.absences(host)} set cut_ended_at = now()
+    where is_hub and exists (
+      select from unnest({left_at}::timestamptz[]) cut (at)
+      where absence.left_at between at - {settle_time} and at + {settle_time})
     """)
 }
 
@@ -67,12 +82,23 @@ fn record_hub_returns(edit tx: Tx, host: HostAccess, hubs: [Text]) {
 fn forget_unplugged(edit tx: Tx, host: HostAccess) {
   settle_time = settings.Given<Timing>.get().settle_time
   is_late: sql.Where<Absences> = "hub_back_at < now() - {settle_time}"
-  absences = access.absences(host).where("due_since is null")
-  hubs = all_that_left_with(edit tx, absences.where("is_hub").read_only(), is_late)
+  absences = access.absences(host).where("left_with_hub and due_since is null").read_only()
+  if tx.one<Text>("select device from {absences.where(is_late)} limit 1") is none { return }
+
+  hubs = all_that_left_with(edit tx, absences.where("is_hub"), is_late)
+  close(edit tx, host, """
+    left_with_hub and due_since is null and alert_at is null
+      and ({is_late} or hub in (select unnest({hubs}::text[])))
+    """)
+}
+
+// These will get no more alerts. A hub's absence is kept, since its return goes by when it left.
+fn close(edit tx: Tx, host: HostAccess, finished: sql.Where<Absences>) {
+  tx.execute("delete from {access.absences(host)} where not is_hub and ({finished})")
   tx.execute("""
-    delete from {absences}
-    where alert_at is null
-      and ({is_late} or (left_with_hub and hub in (select unnest({hubs}::text[]))))
+    update {access.absences(host)}
+    set is_closed = true, due_since = null, alert_at = null, hub_back_at = null
+    where is_hub and ({finished})
     """)
 }
 
@@ -152,7 +178,7 @@ fn departures(made: [Change], attached: Set<Text>, known: Topology) -> List<Depa
 // Ends the host's storm, if it has one, and raises no more alerts.
 pub fn call_off(edit tx: Tx, host: HostAccess) {
   tx.execute("delete from {access.storms(host)}")
-  tx.execute("delete from {access.absences(host)} where alert_at is not null")
+  close(edit tx, host, "alert_at is not null")
 }
 
 pub fn run() { access.storm_times().when_due_as_owner(settle) }
@@ -175,11 +201,12 @@ fn settle(host: HostAccess, edit tx: Tx, _host_id: Str) {
   began_at =
     row.required(tx.execute_one<Moment>("delete from {access.storms(host)} returning began_at"))
 
-  // These were unplugged on purpose, so no later storm would count them either.
+  // These were unplugged on purpose, so no later storm would count them either. A hub may yet
+  // turn out to have gone in a cut.
   since = began_at - settings.Given<Timing>.get().settle_time
   tx.execute("""
     delete from {access.absences(host)}
-    where left_at < {since} and not left_with_hub and alert_at is null
+    where left_at < {since} and not left_with_hub and not is_hub and alert_at is null
     """)
 }
 
@@ -191,22 +218,25 @@ fn mark_due(edit tx: Tx, host: HostAccess) {
   // The news that a device has gone can overtake the news of the reset that caused it.
   since = began_at - settings.Given<Timing>.get().settle_time
   absences = access.absences(host).where("due_since is null").read_only()
-  names = all_that_left_with(edit tx, absences, "greatest(left_at, hub_back_at) >= {since}")
+  names =
+    all_that_left_with(edit tx, absences, "greatest(left_at, hub_back_at, cut_ended_at) >= {since}")
   if names.is_empty() { return }
 
   tx.execute("""
     update {access.absences(host)}
     set due_since = case when left_at >= {since} then greatest(left_at, {began_at}) else now() end
-    where device = any({names})
+    where not is_closed and (device in (select unnest({names}::text[]))) is true
     """)
 }
 
 // Turns the absences that are `ready` into alerts, and returns how many there were.
 fn raise_alerts(edit tx: Tx, host: HostAccess, ready: sql.Where<Absences>) -> Size {
-  lost = tx.execute_all<NewAlert>("""
-    delete from {access.absences(host)} where {ready}
-    returning device, hub, port, left_at as missing_since
-    """)
+  lost = tx.all<NewAlert>(
+    "select device, hub, port, left_at as missing_since from {access.absences(host).where(ready)}"
+  )
+  if lost.is_empty() { return 0 }
+
+  close(edit tx, host, ready)
   _ = tx.insert_all(access.alerts(host), lost.sorted_by(alert => alert.device[..]))
   lost.size
 }

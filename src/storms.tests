@@ -212,6 +212,53 @@ test "a hub that left within a minute of one that returns from a cut gets an ale
   })
 }
 
+test "it gets one even if that hub had an alert which was cleared, and that gets no second" {
+  with_server(() => {
+    admin = lab.log_in("admin")
+    agent = calm_host.add(admin)
+    cut_a_and_b(agent, -50s)
+    upload(agent, [], [on("root", 3, none, 10)])
+    calm_host.pass(30s)
+    upload(agent, reset_of("faulty"), [])
+    calm_host.settle()
+    expect lab.alerted(admin) == "probe disk d c a"
+    for id in 1..=5 {
+      expect admin.post("/alerts/{id}/acknowledge", "").status() == 200
+    }
+
+    calm_host.pass(5m)
+    expect lab.clear(admin, 1, "{Clock.now()}").int_at("alerts") == 5
+
+    upload(agent, reset_of("a"), [on("root", 1, "a", 11)])
+    calm_host.settle()
+    expect lab.alerted(admin, "?show=all") == "phone b"
+  })
+}
+
+test "it gets one if the cut began under a build that forgot when hubs left" {
+  inserts: List<Sql> = [
+    "insert into host (name) values ('bench-1')",
+    """
+      insert into hub values (1, 'root', 4, true, 0, 1), (1, 'a', 4, false, 0, null),
+        (1, 'b', 4, false, 0, null), (1, 'd', 4, false, 0, null)
+      """,
+    """
+      insert into tree_change (host_id, kind, device, hub, port) values
+        (1, 'detached', 'a', 'root', 1), (1, 'detached', 'b', 'root', 2), (1, 'detached', 'd', 'root', 3)
+      """,
+    "insert into absence values (1, 'phone', 'b', 1, true, now())",
+    "insert into alert (host_id, device, hub, port, missing_since) values (1, 'd', 'root', 3, now())",
+  ]
+
+  old_steps = database.Migrations.steps[..17]
+  test_db.run(main.main, old_steps, settings: lab.first_admin, inserts: inserts, () => {
+    admin = lab.log_in("admin")
+    upload(lab.new_agent(admin, 1), reset_of("a"), [on("root", 1, "a", 2)])
+    calm_host.settle()
+    expect lab.alerted(admin) == "phone b d"
+  })
+}
+
 test "it gets none if that hub's return isn't from a cut" {
   with_server(() => {
     admin = lab.log_in("admin")
