@@ -147,6 +147,14 @@ Doubts is tables.OfTenant {
   tenant_column = "host_id"
 }
 
+pub type NextAlerts {}
+
+NextAlerts is tables.OfTenant {
+  Tenant = LabHost
+  name = "next_alert"
+  tenant_column = "host_id"
+}
+
 pub type Alerts {}
 
 Alerts is tables.OfTenant {
@@ -164,6 +172,7 @@ pub fn changes(host: HostAccess) -> sql.Writable<Changes> { Changes.writable(hos
 pub fn storms(host: HostAccess) -> sql.Writable<Storms> { Storms.writable(host) }
 pub fn absences(host: HostAccess) -> sql.Writable<Absences> { Absences.writable(host) }
 pub fn doubts(host: HostAccess) -> sql.Writable<Doubts> { Doubts.writable(host) }
+pub fn next_alerts(host: HostAccess) -> sql.Writable<NextAlerts> { NextAlerts.writable(host) }
 pub fn alerts(host: HostAccess) -> sql.Writable<Alerts> { Alerts.writable(host) }
 
 pub fn all_alerts(_: Technician) -> sql.Writable<Alerts, sql.Everyone> { Alerts.whole().shared() }
@@ -172,6 +181,6 @@ pub fn storm_times() -> jobs_sql.Times<Storms, LabHost> {
   jobs_sql.times(Storms.whole(), "settles_at", key: "host_id")
 }
 
-pub fn absence_times() -> jobs_sql.Times<Absences, LabHost> {
-  jobs_sql.times(Absences.whole(), "alert_at", key: "device")
+pub fn next_alert_times() -> jobs_sql.Times<NextAlerts, LabHost> {
+  jobs_sql.times(NextAlerts.whole(), "at", key: "host_id")
 }

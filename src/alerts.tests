@@ -226,6 +226,26 @@ test "it has one if the server is down meanwhile, and none if its host is retire
   })
 }
 
+test "each has its own wait, even if one leaves just as another's alert is raised" {
+  set_time_limit(5m)
+  with_server(() => {
+    admin = lab.log_in("admin")
+    agent = add_host_without_a(admin)
+    upload(agent, [], [on("root", 1, "a", 9)])
+    upload(agent, [], [on("a", 1, none, 10)])
+    calm_host.pass(59_900ms)
+    simulate(only: [], () => {
+      wait(50ms * Sim.below(14))
+      upload(agent, [], [on("a", 2, none, 11)])
+      wait(2s)
+    })
+
+    expect lab.alerted(admin) == "disk"
+    calm_host.settle()
+    expect lab.alerted(admin) == "probe c disk"
+  })
+}
+
 test "it's left with no open alert if it returns just as that's raised" {
   set_time_limit(5m)
   with_server(() => {

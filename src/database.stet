@@ -172,7 +172,7 @@ pub Migrations is db.Schema {
         """,
     ).ignorable(),
     // A doubt is a device whose alert closed only because a hub above it returned. If it leaves,
-    // its absence has an `alert_at`.
+    // its absence has an `alert_at`, and its host's `next_alert` is no later.
     db.step(
       "create_doubt",
       """
@@ -181,13 +181,15 @@ pub Migrations is db.Schema {
           device text not null,
           hub_attached_at bigint not null,
           primary key (host_id, device));
+        create table next_alert (host_id bigint primary key references host, at timestamptz not null);
+        create index next_alert_by_time on next_alert (at, host_id);
         alter table absence add column alert_at timestamptz
         """,
     ),
     db.step(
       "index_absence_by_alert_time",
       """
-        create index concurrently if not exists absence_by_alert_time on absence (alert_at, device)
+        create index concurrently if not exists absence_by_alert_time on absence (host_id, alert_at)
         where alert_at is not null
         """,
     ),

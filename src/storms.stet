@@ -155,11 +155,25 @@ fn resolve_doubts(edit tx: Tx, host: HostAccess, known: Topology, current: tree.
   }
 
   if back.is_empty() and missing.is_empty() { return }
-  settle_time = settings.Given<Timing>.get().settle_time
   tx.execute("delete from {access.doubts(host)} where device = any({back + missing})")
+  if missing.is_empty() { return }
+
+  settle_time = settings.Given<Timing>.get().settle_time
   tx.execute("""
     update {access.absences(host)} set alert_at = now() + {settle_time}
     where device = any({missing})
+    """)
+  plan_next_alert(edit tx, host)
+}
+
+// A host has one timer for all such alerts, since jobs that each locked an absence would deadlock.
+fn plan_next_alert(edit tx: Tx, host: HostAccess) {
+  at = tx.one<Moment>(
+    "select alert_at from {access.absences(host)} where alert_at is not null order by alert_at limit 1"
+  ) else return tx.execute("delete from {access.next_alerts(host)}")
+  tx.execute("""
+    insert into {access.next_alerts(host)} (at) values ({at})
+    on conflict (host_id) do update set at = excluded.at
     """)
 }
 
@@ -182,13 +196,15 @@ pub fn call_off(edit tx: Tx, host: HostAccess) {
 }
 
 pub fn run() { access.storm_times().when_due_as_owner(settle) }
-pub fn run_for_doubts() { access.absence_times().when_due_as_owner(alert_again) }
+pub fn run_for_doubts() { access.next_alert_times().when_due_as_owner(alert_again) }
 
-fn alert_again(host: HostAccess, edit tx: Tx, _device: Str) {
+fn alert_again(host: HostAccess, edit tx: Tx, _host_id: Str) {
   count = raise_alerts(edit tx, host, "alert_at <= now()")
-  tx.log_after_commit(
-    "devices on host {host.id} didn't return with their hub, and are missing: {count}"
-  )
+  if count > 0 {
+    tx.log_after_commit("a hub on host {host.id} was replugged, and devices are missing: {count}")
+  }
+
+  plan_next_alert(edit tx, host)
 }
 
 fn settle(host: HostAccess, edit tx: Tx, _host_id: Str) {
@@ -242,7 +258,6 @@ fn raise_alerts(edit tx: Tx, host: HostAccess, ready: sql.Where<Absences>) -> Si
 }
 
 data NewAlert is Row { device: Text, hub: Text?, port: Port?, missing_since: Moment }
-
 data Link is Row { device: Text, hub: Text }
 
 // Returns the devices that are `picked`, and all that left along with them, at any depth.

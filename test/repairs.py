@@ -23,14 +23,19 @@ def has_alerts(admin, host_id):
     return bool(ok("GET", f"/alerts?host_id={host_id}&limit=1", admin)["items"])
 
 
-def break_chain(admin, host_name, names, last):
-    """Adds a host with a chain of hubs, which loses all that are below names[last]."""
+def add_chain(admin, host_name, names):
     host_id, key = add_host(admin, host_name)
     for start in range(0, len(names), 500):
         part = range(start, min(start + 500, len(names)))
         hubs = [{"hub": names[i], "ports": 1, "is_root": i == 0} for i in part]
         news = [on(names[i - 1], 1, names[i], i) for i in part if i > 0]
         ok("POST", "/uploads", key, {"hubs": hubs, "notifications": news})
+    return host_id, key
+
+
+def break_chain(admin, host_name, names, last):
+    """Adds a host with a chain of hubs, which loses all that are below names[last]."""
+    host_id, key = add_chain(admin, host_name, names)
     ok("POST", "/uploads", key, {"resets": [{"hub": names[last], "generation": 1}]})
     return host_id, key
 
@@ -52,6 +57,24 @@ def mend_chain(admin, host_id, key, names, last):
     news = [on(names[last], 1, names[last + 1], len(names), 1)]
     quickly("reopening", "POST", "/uploads", key, {"resets": resets, "notifications": news})
     only_repair(last + 1)
+
+
+def replug_chain(admin):
+    """A storm takes the longest chain. Its top hub is replugged with no reset, and is empty."""
+    names = LONGEST_CHAIN
+    host_id, key = add_chain(admin, "replugged", names)
+    last_reset = {"hub": names[-1], "generation": 1}
+    quickly("cutting", "POST", "/uploads", key, {"resets": [last_reset], "notifications": [on(names[0], 1, None, 10_000)]})
+    wait_until(lambda: has_alerts(admin, host_id))
+    quickly("replugging", "POST", "/uploads", key, {"notifications": [on(names[0], 1, names[1], 10_001)]})
+    assert not has_alerts(admin, host_id)
+
+    began = time.monotonic()
+    quickly("emptying", "POST", "/uploads", key, {"notifications": [on(names[1], 1, None, 10_002)]})
+    wait_until(lambda: has_alerts(admin, host_id))
+    assert time.monotonic() - began < 10, "the alerts took over twice the settle time"
+    [repair] = ok("GET", f"/repairs?host_id={host_id}", admin)["items"]
+    assert (repair["device"], repair["open"]) == (names[2], len(names) - 2), repair
 
 
 def break_bench(admin, name):
@@ -87,6 +110,7 @@ def run_repairs(admin):
     hosts = [break_chain(admin, f"chain-{i}", *chain) for i, chain in enumerate(chains)]
     for host, chain in zip(hosts, chains):
         mend_chain(admin, *host, *chain)
+    replug_chain(admin)
 
 
 if __name__ == "__main__":
