@@ -44,7 +44,7 @@
 - A hub is never forgotten, since its old news would no longer be stale. So a host that sees thousands of different hubs fills up for good.
 - The history has each upload's net change, timed by its arrival. So a device that comes and goes in one upload isn't in it. An entry stays until an admin clears it.
 - A storm begins when a reset arrives, and settles once `SETTLE_TIME` has passed with no further reset on that host.
-- When a storm settles, a device that's out of the tree gets an alert if it left during the storm, or up to `SETTLE_TIME` before. So does one that left earlier along with its hub, if that hub returned from a cut or gets an alert too, and so does a hub that left within `SETTLE_TIME` of one that returned from a cut. Any other counts as unplugged on purpose. So a port that's reported empty after a storm has settled raises no alert, unless its hub leaves or another storm begins within `SETTLE_TIME`.
+- When a storm settles, a device that's out of the tree gets an alert if it left during the storm, or up to `SETTLE_TIME` before. So does one that left earlier along with its hub, if that hub returned from a cut or gets an alert too, and so does a hub that left within `SETTLE_TIME` of one that returned from a cut. Any other counts as unplugged on purpose. So a port that's reported empty after a storm has settled raises no alert, unless its device was in doubt (README.md), or its hub leaves or another storm begins within `SETTLE_TIME`.
 - A hub's first return decides whether what left along with it was unplugged on purpose. That stands even if the hub leaves again at once, or if a lower hub that was taken off it returns in a storm later.
 - A device only counts as a hub in a cut if it had been declared, or had news of its own, by the time that it left. Only its latest leaving counts.
 - Only an upload's net change counts for alerts and repairs. A device that one upload brings back and takes away again hasn't returned, and one that it takes away and puts back on the same port hasn't been attached.
