@@ -1,9 +1,5 @@
 # Notes
 
-## Open questions about the spec
-
-- **Should a hub's devices always have to be reported again when it moves?** Not here, since a hub that's moved with no reset keeps its devices. The price is the limit at the end of README.md's "Numbering", where a move can still show a dead device and close its alert, against rule 18. Making them wait would remove that limit, and cost nothing with agents that keep to the numbering.
-
 ## Rules that must always hold
 
 1. A notification from before its hub's latest reset changes nothing.
@@ -23,7 +19,7 @@
 15. Clearing takes nothing from its `before` or later, and nothing of another host's. Open alerts and the tree stay, and an id is never used again.
 16. Nothing is cleared unless an admin asks, and gives their own password.
 17. Clearing never changes the listed repairs.
-18. Replugging or moving a hub never loses the alert of a device that's still missing.
+18. Replugging or moving a hub never loses the alert of a device that's still missing, apart from the limit at the end of README.md's "Numbering".
 
 ## Other rules
 
