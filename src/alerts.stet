@@ -1,4 +1,4 @@
-// The alerts that technicians see. storms.stet raises them.
+// The alerts that technicians see. tracking.stet decides when they're raised.
 import error
 import json { Json }
 import sql { Row }

@@ -11,7 +11,7 @@ import server/members
 import server/owned
 import server/verbs { Verbs }
 import ./access { Admin, Technician }
-import ./storms
+import ./tracking
 
 pub fn add_routes(edit router: http.Router<Text>) {
   router.read("GET /hosts", list_hosts)
@@ -74,7 +74,7 @@ fn replace_key(admin: Admin, edit tx: Tx, id: Int) -> http.Response {
 fn retire_host(admin: Admin, edit tx: Tx, id: Int) -> HostView {
   // An upload locks its key before its host's rows, so this does too.
   api_keys_sql.revoke_device_keys(edit tx, "{id}")
-  storms.call_off(edit tx, access.host_for_technician(edit tx, admin.technician, id))
+  tracking.call_off(edit tx, access.host_for_technician(edit tx, admin.technician, id))
   error.found(tx.execute_one<HostView>("""
     update {access.managed_hosts(admin)} set retired_at = coalesce(retired_at, now())
     where id = {id} returning *

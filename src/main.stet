@@ -15,11 +15,12 @@ import ./access
 import ./alerts
 import ./clearing
 import ./database
-import ./storage
-import ./storms
+import ./doubts
 import ./history
 import ./hosts
 import ./repairs
+import ./storage
+import ./storms
 import ./technicians
 import ./trees
 import ./uploads
@@ -54,7 +55,7 @@ fn add_routes(edit router: http.Router<Text>) {
   repairs.add_routes(edit router)
   clearing.add_routes(edit router)
   router.background(storms.run)
-  router.background(storms.run_for_doubts)
+  router.background(doubts.run)
   router.health("/healthz", () => true)
 }
 

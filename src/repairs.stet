@@ -13,6 +13,7 @@ import ./access { Alerts, HostAccess, Technician }
 import ./causes { MissingHub, OpenAlerts, Outages, SetAside, Unfinished }
 import ./changes { Change }
 import ./paths { Step }
+import ./planner
 import ./storage
 import ./tree
 
@@ -102,13 +103,13 @@ pub fn reopen(edit tx: Tx, host: HostAccess, made: [Change]) {
   due = load_outages(edit tx, access.alerts(host).read_only()).due_to_reopen(set_aside, made)
   if due.is_empty() { return }
 
-  // See load_outages for the `is true`.
   (hubs, cause_ids) = (due.map(alerts => alerts.hub), due.map(alerts => alerts.cause_id))
+  is_due: sql.Where<Alerts> =
+    "(hub, set_aside_under) in (select * from unnest({hubs}::text[], {cause_ids}::bigint[]))"
   count = tx.execute_and_count("""
     update {waiting(host)}
     set acknowledged_at = null, acknowledged_by = null, set_aside_under = null
-    where ((hub, set_aside_under) in (select * from unnest({hubs}::text[], {cause_ids}::bigint[])))
-      is true
+    where {planner.hashed(is_due)}
     """)
   tx.log_after_commit("alerts that were set aside on host {host.id} are open again: {count}")
 }
@@ -142,13 +143,9 @@ fn load_set_aside(edit tx: Tx, host: HostAccess) -> List<SetAside> {
 // `alerts` are one host's.
 fn load_outages(edit tx: Tx, alerts: sql.Rows<Alerts>) -> Outages {
   missing = alerts.where("returned_at is null")
-
-  // With `is true`, Postgres hashes the hubs. As a join it can compare every pair of alerts, since
-  // a storm's are too new to be in its statistics.
-  hubs = tx.all<MissingHub>("""
-    select id, device, hub, port from {missing}
-    where (device in (select distinct hub from {missing})) is true
-    """)
+  is_hub: sql.Where<Alerts> = "device in (select distinct hub from {missing})"
+  hubs =
+    tx.all<MissingHub>("select id, device, hub, port from {missing.where(planner.hashed(is_hub))}")
   causes.trace(Map.of(hubs, alert => (alert.device, alert)))
 }
 

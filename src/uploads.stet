@@ -9,8 +9,8 @@ import ./history
 import ./intake { Receipt, Upload }
 import ./repairs
 import ./storage
-import ./storms
 import ./topology { Topology }
+import ./tracking
 
 // The largest upload to a full host takes about a second, and more on a slow machine.
 pub const cpu_limit = 10s
@@ -32,7 +32,7 @@ fn upload(agent: Agent, edit tx: Tx, sent: Upload) -> Receipt {
 
   claim if succeeds {
     any changes.between(_, _) returned made {
-      history.record(_, _, made) returned _ and storms.follow(_, _, made, _) returned _
+      history.record(_, _, made) returned _ and tracking.follow(_, _, made, _) returned _
     }
   }
 
@@ -41,7 +41,7 @@ fn upload(agent: Agent, edit tx: Tx, sent: Upload) -> Receipt {
     any changes.between(_, _) returned made { repairs.reopen(_, _, made) returned _ }
   }
 
-  claim before repairs.reopen(_, host, made) { storms.follow(_, host, made, _) returned _ }
+  claim before repairs.reopen(_, host, made) { tracking.follow(_, host, made, _) returned _ }
 
   host = access.host_of_agent(edit tx, agent)
   (receipt, made, updated) = storage.update(edit tx, host, known => {
@@ -51,7 +51,7 @@ fn upload(agent: Agent, edit tx: Tx, sent: Upload) -> Receipt {
   })
 
   history.record(edit tx, host, made)
-  storms.follow(edit tx, host, made, updated)
+  tracking.follow(edit tx, host, made, updated)
   repairs.reopen(edit tx, host, made)
   receipt
 }
