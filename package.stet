@@ -22,4 +22,4 @@ limits src/main.stet
   only src/clearing may use src/history.clear, src/alerts.clear
 
   // An Agent has a Technician's type, so the agents' route mustn't be able to pass one as the other.
-  only src/access, src/alerts, src/clearing, src/history, src/hosts, src/repairs, src/trees may use src/access.host_for_technician, src/access.all_hosts, src/access.all_alerts
+  only src/access, src/alert_states, src/alerts, src/clearing, src/history, src/hosts, src/repairs, src/trees may use src/access.host_for_technician, src/access.all_hosts, src/access.all_alerts

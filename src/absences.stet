@@ -17,6 +17,7 @@
 import sql { Row }
 import server/db { Tx }
 import ./access { Absences, HostAccess }
+import ./alert_states { NewAlert }
 import ./changes { Change }
 import ./messages { Port }
 import ./topology { Topology }
@@ -75,8 +76,6 @@ pub fn end_by_return(edit tx: Tx, host: HostAccess, devices: [Text]) -> List<End
     """)
 }
 
-data NewAlert is Row { device: Text, hub: Text?, port: Port?, missing_since: Moment }
-
 // Turns the absences that are `ready` into alerts, and returns how many there were.
 pub fn end_with_alerts(edit tx: Tx, host: HostAccess, ready: sql.Where<Absences>) -> Size {
   lost = tx.all<NewAlert>(
@@ -85,7 +84,7 @@ pub fn end_with_alerts(edit tx: Tx, host: HostAccess, ready: sql.Where<Absences>
   if lost.is_empty() { return 0 }
 
   end_while_away(edit tx, host, ready)
-  _ = tx.insert_all(access.alerts(host), lost.sorted_by(alert => alert.device[..]))
+  alert_states.raise(edit tx, host, lost)
   lost.size
 }
 

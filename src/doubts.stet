@@ -12,28 +12,22 @@ import ./messages { Sequence }
 import ./topology { Topology }
 import ./tree { Tree }
 
-data Return is Row { device: Text, was_awaited: Bool }
 data Doubt is Row { device: Text, hub_attached_at: Sequence }
 
-// Closes the alerts of the devices that are back, and doubts those that only show because a hub
-// does.
+// Doubts each device that's only back because a hub is, if it had an unfinished alert, as those in
+// `alerted` did, or had left in doubt before.
 pub fn record_returns(
   edit tx: Tx,
   host: HostAccess,
-  attached: [Text],
+  alerted: [Text],
   ended: [Ended],
   current: Tree,
 ) {
-  absent = ended.map(it => Return { device: it.device, was_awaited: it.had_alert_time })
-  alerted = tx.execute_all<Return>("""
-    update {access.alerts(host)} set returned_at = now()
-    where returned_at is null and device = any({attached})
-    returning device, acknowledged_at is null or set_aside_under is not null as was_awaited
-    """)
-  doubts = (absent + alerted).filter_map(back => {
-    place = try current.places.get(back.device)
-    if not back.was_awaited or place.attached_at >= place.hub_attached_at { return none }
-    Doubt { device: back.device, hub_attached_at: place.hub_attached_at }
+  left_in_doubt = ended.filter(it => it.had_alert_time).map(it => it.device)
+  doubts = (left_in_doubt + alerted).filter_map(device => {
+    place = try current.places.get(device)
+    if place.attached_at >= place.hub_attached_at { return none }
+    Doubt { device, hub_attached_at: place.hub_attached_at }
   })
 
   _ = tx.insert_all(access.doubts(host), doubts)

@@ -10,6 +10,7 @@ import server/owned
 import server/row
 import server/verbs { Verbs }
 import ./access { Alerts, HostAccess, Technician }
+import ./alert_states
 import ./causes { MissingHub, OpenAlerts, Outages, SetAside, Unfinished }
 import ./changes { Change }
 import ./paths { Step }
@@ -64,7 +65,7 @@ fn list_repairs(
 
 // Counts the open alerts of each repair that has any, by the repair's id.
 fn count_open(edit tx: Tx, alerts: sql.Rows<Alerts>) -> Map<Int, Int> {
-  open = alerts.where("returned_at is null and acknowledged_at is null")
+  open = alerts.where(alert_states.is_open())
   var counts = Map<Int, Int>()
   for host_id in tx.all<Int>("select distinct host_id from {open}") {
     by_hub = tx.all<OpenAlerts>(
@@ -79,17 +80,9 @@ fn count_open(edit tx: Tx, alerts: sql.Rows<Alerts>) -> Map<Int, Int> {
 
 data Closed is Json { acknowledged: Int }
 
-// Nobody can know whether the devices behind a dead hub work, so only the cause is closed for good.
 fn acknowledge(technician: Technician, edit tx: Tx, id: Int) -> Closed {
-  alerts = access.all_alerts(technician)
-  in_repair = error.found(find(edit tx, alerts.read_only(), id))
-  acknowledged = tx.execute_and_count("""
-    update {alerts.where(in_repair)}
-    set acknowledged_at = now(), acknowledged_by = {technician.id},
-      set_aside_under = nullif({id}, id)
-    where acknowledged_at is null
-    """)
-  Closed { acknowledged }
+  in_repair = error.found(find(edit tx, access.all_alerts(technician).read_only(), id))
+  Closed { acknowledged: alert_states.close_repair(edit tx, technician, id, in_repair) }
 }
 
 // Call this in the transaction that made the changes, once the alerts of the devices that returned
@@ -106,43 +99,32 @@ pub fn reopen(edit tx: Tx, host: HostAccess, made: [Change]) {
   (hubs, cause_ids) = (due.map(alerts => alerts.hub), due.map(alerts => alerts.cause_id))
   is_due: sql.Where<Alerts> =
     "(hub, set_aside_under) in (select * from unnest({hubs}::text[], {cause_ids}::bigint[]))"
-  count = tx.execute_and_count("""
-    update {waiting(host)}
-    set acknowledged_at = null, acknowledged_by = null, set_aside_under = null
-    where {planner.hashed(is_due)}
-    """)
+  count = alert_states.open_again(edit tx, host, planner.hashed(is_due))
   tx.log_after_commit("alerts that were set aside on host {host.id} are open again: {count}")
 }
 
 // Returns the condition that picks the alerts which aren't finished with, and those of the hubs
 // that they go by. One that's set aside could open again, unless its host is retired.
 pub fn still_needed(edit tx: Tx, host: HostAccess, is_retired: Bool) -> sql.Where<Alerts> {
-  is_unfinished: sql.Where<Alerts> = """
-    returned_at is null
-      and (acknowledged_at is null or (set_aside_under is not null and not {is_retired}))
-    """
+  is_unfinished = if is_retired { alert_states.is_open() } else { alert_states.is_unfinished() }
   unfinished = tx.all<Unfinished>("""
     select distinct hub, set_aside_under as cause_id from {access.alerts(host).where(is_unfinished)}
     where hub is not null
     """)
   hubs = load_outages(edit tx, access.alerts(host).read_only()).awaited_hubs(unfinished)
-  "({is_unfinished}) or (returned_at is null and device in (select unnest({hubs}::text[])))"
-}
-
-fn waiting(host: HostAccess) -> sql.Writable<Alerts> {
-  access.alerts(host).where("returned_at is null and set_aside_under is not null")
+  "({is_unfinished}) or ({alert_states.is_missing()} and device in (select unnest({hubs}::text[])))"
 }
 
 fn load_set_aside(edit tx: Tx, host: HostAccess) -> List<SetAside> {
   tx.all<SetAside>("""
-    select distinct hub, set_aside_under as cause_id from {waiting(host)}
+    select distinct hub, set_aside_under as cause_id from {access.alerts(host).where(alert_states.is_set_aside())}
     where hub is not null and set_aside_under is not null
     """)
 }
 
 // `alerts` are one host's.
 fn load_outages(edit tx: Tx, alerts: sql.Rows<Alerts>) -> Outages {
-  missing = alerts.where("returned_at is null")
+  missing = alerts.where(alert_states.is_missing())
   is_hub: sql.Where<Alerts> = "device in (select distinct hub from {missing})"
   hubs =
     tx.all<MissingHub>("select id, device, hub, port from {missing.where(planner.hashed(is_hub))}")
@@ -151,11 +133,11 @@ fn load_outages(edit tx: Tx, alerts: sql.Rows<Alerts>) -> Outages {
 
 // Returns the condition that picks a repair's alerts, or none if `id` isn't now a cause.
 pub fn find(edit tx: Tx, alerts: sql.Rows<Alerts>, id: Int) -> sql.Where<Alerts>? {
-  cause = try tx.find<Cause>(alerts.where("returned_at is null"), id)
+  cause = try tx.find<Cause>(alerts.where(alert_states.is_missing()), id)
   outages = load_outages(edit tx, alerts.where("host_id = {cause.host_id}"))
   if outages.cause_behind(cause.hub) is not none { return none }
   """
-    host_id = {cause.host_id} and returned_at is null
+    host_id = {cause.host_id} and {alert_states.is_missing()}
       and (id = {id} or hub in (select unnest({outages.hubs_of(cause.device)}::text[])))
     """
 }

@@ -7,6 +7,7 @@
 import server/db { Tx }
 import ./absences
 import ./access { HostAccess }
+import ./alert_states
 import ./changes { Change }
 import ./cuts
 import ./doubts
@@ -29,7 +30,8 @@ pub fn follow(edit tx: Tx, host: HostAccess, made: [Change], known: Topology) {
   // that left in the same cut as a returning hub.
   if not attached.is_empty() {
     ended = absences.end_by_return(edit tx, host, attached)
-    doubts.record_returns(edit tx, host, attached, ended, current)
+    alerted = alert_states.mark_returned(edit tx, host, attached)
+    doubts.record_returns(edit tx, host, alerted, ended, current)
     cuts.record_returns(edit tx, host, hubs, ended, settle_time)
   }
 
