@@ -13,7 +13,9 @@ import json { Json }
 import sql { Row }
 import server/db { Tx }
 import ./access { Alerts, HostAccess, Technician }
+import ./causes { Unfinished }
 import ./messages { Port }
+import ./planner
 
 // `hub` and `port` say where the device was.
 pub data Alert is Json, Row {
@@ -45,6 +47,19 @@ pub fn is_unfinished() -> sql.Where<Alerts> {
 // `least` skips a null, and is null for an open alert.
 pub fn was_closed_before(time: Moment) -> sql.Where<Alerts> {
   "least(returned_at, acknowledged_at) < {time}"
+}
+
+// Groups the host's alerts that are in `state`, which is open, set aside or either. A root's alert
+// is left out, since it's behind no other.
+pub fn load_unfinished(
+  edit tx: Tx,
+  host: HostAccess,
+  state: sql.Where<Alerts>,
+) -> List<Unfinished> {
+  tx.all<Unfinished>("""
+    select distinct hub, set_aside_under as cause_id from {access.alerts(host).where(state)}
+    where hub is not null
+    """)
 }
 
 // ## How an alert changes state
@@ -94,11 +109,14 @@ pub fn close_repair(
     """)
 }
 
-// Opens the alerts that are set aside and `picked`, and returns their count.
-pub fn open_again(edit tx: Tx, host: HostAccess, picked: sql.Where<Alerts>) -> Int {
+// Returns how many alerts that opens.
+pub fn open_again(edit tx: Tx, host: HostAccess, set_aside: [Unfinished]) -> Int {
+  (hubs, cause_ids) = (set_aside.map(it => it.hub), set_aside.map(it => it.cause_id))
+  is_picked: sql.Where<Alerts> =
+    "(hub, set_aside_under) in (select * from unnest({hubs}::text[], {cause_ids}::bigint[]))"
   tx.execute_and_count("""
     update {access.alerts(host).where(is_set_aside())}
     set acknowledged_at = null, acknowledged_by = null, set_aside_under = null
-    where {picked}
+    where {planner.hashed(is_picked)}
     """)
 }

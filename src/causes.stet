@@ -127,11 +127,12 @@ pub fn Outages.count_by_repair(self, open: [OpenAlerts]) -> Map<Int, Int> {
   counts
 }
 
-// Stands for the alerts on one hub that were set aside under one cause.
-pub data SetAside is Row { hub: Text, cause_id: Int }
+// Stands for the alerts on one hub that were set aside under one cause, or with no `cause_id`, for
+// its open alerts.
+pub data Unfinished is Row { hub: Text, cause_id: Int? }
 
 // Returns those that an upload opens again, given the outages that it left.
-pub fn Outages.due_to_reopen(self, set_aside: [SetAside], made: [Change]) -> List<SetAside> {
+pub fn Outages.due_to_reopen(self, set_aside: [Unfinished], made: [Change]) -> List<Unfinished> {
   // An alert stays set aside only while its hub and its cause are missing, and in one repair, and
   // nothing is attached on that cause's port.
   claim every alerts in set_aside {
@@ -159,7 +160,8 @@ pub fn Outages.due_to_reopen(self, set_aside: [SetAside], made: [Change]) -> Lis
   // They were behind their cause until this upload, though it may be behind another by now. So they
   // have been parted from it exactly if the two are in different repairs.
   set_aside.filter(alerts => {
-    name = names.get(alerts.cause_id) else return true
+    cause_id = alerts.cause_id else return true
+    name = names.get(cause_id) else return true
     repair = @causes.get(alerts.hub) else return true
     cause = @missing[name]
     @causes.get(name) != repair or filled.has((cause.hub, cause.port))
@@ -179,12 +181,10 @@ fn filled_ports(made: [Change]) -> Set<(Text?, Int?)> {
   filled
 }
 
-// Stands for the alerts on one hub that are open, or that were set aside under one cause.
-pub data Unfinished is Row { hub: Text, cause_id: Int? }
-
-// Returns the hubs that they go by. An open alert's repair is traced through all that it's behind.
-// One that's set aside opens again by its cause, and the hubs between.
-pub fn Outages.awaited_hubs(self, unfinished: [Unfinished]) -> List<Text> {
+// Returns the missing hubs whose alerts a clearing has to leave. An open alert's repair is traced
+// through all that it's behind. One that's set aside opens again by its cause, and the hubs
+// between.
+pub fn Outages.hubs_to_keep(self, unfinished: [Unfinished]) -> List<Text> {
   // No hub is left out on the way up from an alert to its cause.
   claim every alerts in unfinished {
     every hub: Text {
@@ -194,18 +194,18 @@ pub fn Outages.awaited_hubs(self, unfinished: [Unfinished]) -> List<Text> {
     }
   }
 
-  var pending = copy unfinished, seen = Set<Unfinished>(), awaited = Set<Text>()
+  var pending = copy unfinished, seen = Set<Unfinished>(), kept = Set<Text>()
   while pending.pop() is some(step) {
     invariant every alerts in unfinished { seen.has(alerts) or pending.has(alerts) }
     invariant every done in seen {
-      (not @missing.has(done.hub) or awaited.has(done.hub))
+      (not @missing.has(done.hub) or kept.has(done.hub))
         and (if step_up(@missing, done) is some(next) { seen.has(next) or pending.has(next) })
     }
 
     if seen.has(step) { continue }
     seen.add(step)
     alert = @missing.get(step.hub) else continue
-    awaited.add(step.hub)
+    kept.add(step.hub)
     if alert.id != step.cause_id and alert.hub is some(above) {
       pending.push(Unfinished { ..step, hub: above })
     }
@@ -214,14 +214,14 @@ pub fn Outages.awaited_hubs(self, unfinished: [Unfinished]) -> List<Text> {
   prove every alerts in unfinished {
     every hub: Text {
       every steps: Int {
-        if is_on_way_up(@missing, alerts, hub, steps) { awaited.has(hub) }
+        if is_on_way_up(@missing, alerts, hub, steps) { kept.has(hub) }
       }
     }
   } by {
-    way_up_is_followed(@missing, seen, awaited, alerts, hub, steps)
+    way_up_is_followed(@missing, seen, kept, alerts, hub, steps)
   }
 
-  awaited.keys()
+  kept.keys()
 }
 
 // ## What's behind what, for the proofs
@@ -311,21 +311,21 @@ spec fn is_on_way_up(
 proof fn way_up_is_followed(
   missing: Map<Text, MissingHub>,
   seen: Set<Unfinished>,
-  awaited: Set<Text>,
+  kept: Set<Text>,
   from: Unfinished,
   hub: Text,
   steps: Int,
 ) {
   require seen.has(from)
   require every done in seen {
-    (not missing.has(done.hub) or awaited.has(done.hub))
+    (not missing.has(done.hub) or kept.has(done.hub))
       and (if step_up(missing, done) is some(next) { seen.has(next) })
   }
 
   decreases steps
-  claim if is_on_way_up(missing, from, hub, steps) { awaited.has(hub) }
+  claim if is_on_way_up(missing, from, hub, steps) { kept.has(hub) }
 
   if steps > 0 and step_up(missing, from) is some(next) {
-    way_up_is_followed(missing, seen, awaited, next, hub, steps - 1)
+    way_up_is_followed(missing, seen, kept, next, hub, steps - 1)
   }
 }

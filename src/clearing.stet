@@ -9,6 +9,7 @@ import server/members
 import server/row
 import server/verbs { Verbs }
 import ./access { Admin, Alerts, HostAccess }
+import ./alert_states
 import ./alerts
 import ./history
 import ./repairs
@@ -61,11 +62,16 @@ fn clear_host(admin: Admin, edit tx: Tx, asked: Confirmed) -> Cleared {
   cleared
 }
 
+// Picks the unfinished alerts, and those of the hubs that they go by. Nothing can open again on a
+// retired host, so there only the open ones count.
 fn alerts_to_keep(edit tx: Tx, admin: Admin, host: HostAccess, id: Int) -> sql.Where<Alerts> {
   is_retired = row.required(
     tx.one<Bool>(
       "select retired_at is not null from {access.all_hosts(admin.technician)} where id = {id}"
     )
   )
-  repairs.still_needed(edit tx, host, is_retired)
+  state = if is_retired { alert_states.is_open() } else { alert_states.is_unfinished() }
+  unfinished = alert_states.load_unfinished(edit tx, host, state)
+  hubs = repairs.load_outages(edit tx, access.alerts(host).read_only()).hubs_to_keep(unfinished)
+  "({state}) or ({alert_states.is_missing()} and device in (select unnest({hubs}::text[])))"
 }

@@ -11,7 +11,7 @@ import server/row
 import server/verbs { Verbs }
 import ./access { Alerts, HostAccess, Technician }
 import ./alert_states
-import ./causes { MissingHub, OpenAlerts, Outages, SetAside, Unfinished }
+import ./causes { MissingHub, OpenAlerts, Outages }
 import ./changes { Change }
 import ./paths { Step }
 import ./planner
@@ -90,40 +90,18 @@ fn acknowledge(technician: Technician, edit tx: Tx, id: Int) -> Closed {
 pub fn reopen(edit tx: Tx, host: HostAccess, made: [Change]) {
   if not made.any(change => change.kind is :attached) { return }
 
-  set_aside = load_set_aside(edit tx, host)
+  set_aside = alert_states.load_unfinished(edit tx, host, alert_states.is_set_aside())
   if set_aside.is_empty() { return }
 
   due = load_outages(edit tx, access.alerts(host).read_only()).due_to_reopen(set_aside, made)
   if due.is_empty() { return }
 
-  (hubs, cause_ids) = (due.map(alerts => alerts.hub), due.map(alerts => alerts.cause_id))
-  is_due: sql.Where<Alerts> =
-    "(hub, set_aside_under) in (select * from unnest({hubs}::text[], {cause_ids}::bigint[]))"
-  count = alert_states.open_again(edit tx, host, planner.hashed(is_due))
+  count = alert_states.open_again(edit tx, host, due)
   tx.log_after_commit("alerts that were set aside on host {host.id} are open again: {count}")
 }
 
-// Returns the condition that picks the alerts which aren't finished with, and those of the hubs
-// that they go by. One that's set aside could open again, unless its host is retired.
-pub fn still_needed(edit tx: Tx, host: HostAccess, is_retired: Bool) -> sql.Where<Alerts> {
-  is_unfinished = if is_retired { alert_states.is_open() } else { alert_states.is_unfinished() }
-  unfinished = tx.all<Unfinished>("""
-    select distinct hub, set_aside_under as cause_id from {access.alerts(host).where(is_unfinished)}
-    where hub is not null
-    """)
-  hubs = load_outages(edit tx, access.alerts(host).read_only()).awaited_hubs(unfinished)
-  "({is_unfinished}) or ({alert_states.is_missing()} and device in (select unnest({hubs}::text[])))"
-}
-
-fn load_set_aside(edit tx: Tx, host: HostAccess) -> List<SetAside> {
-  tx.all<SetAside>("""
-    select distinct hub, set_aside_under as cause_id from {access.alerts(host).where(alert_states.is_set_aside())}
-    where hub is not null and set_aside_under is not null
-    """)
-}
-
 // `alerts` are one host's.
-fn load_outages(edit tx: Tx, alerts: sql.Rows<Alerts>) -> Outages {
+pub fn load_outages(edit tx: Tx, alerts: sql.Rows<Alerts>) -> Outages {
   missing = alerts.where(alert_states.is_missing())
   is_hub: sql.Where<Alerts> = "device in (select distinct hub from {missing})"
   hubs =
