@@ -12,6 +12,7 @@ import ./messages { Sequence }
 import ./topology { Topology }
 import ./tree { Tree }
 
+// `hub_attached_at` is the highest number that had put any hub above the device in its place.
 data Doubt is Row { device: Text, hub_attached_at: Sequence }
 
 // Doubts each device that's only back because a hub is, if it had an unfinished alert, as those in
@@ -24,13 +25,28 @@ pub fn record_returns(
   current: Tree,
 ) {
   left_in_doubt = ended.filter(it => it.had_alert_time).map(it => it.device)
+  if left_in_doubt.is_empty() and alerted.is_empty() { return }
+
+  highest = highest_numbers(current)
   doubts = (left_in_doubt + alerted).filter_map(device => {
     place = try current.places.get(device)
-    if place.attached_at >= place.hub_attached_at { return none }
-    Doubt { device, hub_attached_at: place.hub_attached_at }
+    hub_attached_at = try highest.get(place.hub)
+    if place.attached_at >= hub_attached_at { return none }
+    Doubt { device, hub_attached_at }
   })
 
   _ = tx.insert_all(access.doubts(host), doubts)
+}
+
+// For each device but the roots, the highest number that put it or a hub above it in its place.
+fn highest_numbers(current: Tree) -> Map<Text, Sequence> {
+  var highest = Map<Text, Sequence>()
+  for device, place in current.places {
+    above = if current.roots.has(place.hub) { 0 } else { highest[place.hub] }
+    highest[device] = max(place.attached_at, above)
+  }
+
+  highest
 }
 
 // Ends the doubt of each device that has been reported again, or has left. One that left has a

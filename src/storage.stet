@@ -5,7 +5,8 @@ import server/db { Tx }
 import server/db_group
 import ./access { HostAccess }
 import ./messages { Generation, Name, Port, Sequence }
-import ./topology { Cutoff, Hub, Loss, Report, Sighting, Topology }
+import ./resets_above { Cutoff }
+import ./topology { Hub, Loss, Report, Sighting, Topology }
 
 // Each upload loads all of its host's rows, so one agent mustn't be able to add them without end.
 const max_rows_per_host = 20_000
@@ -118,7 +119,7 @@ fn Rows.has_every_hub(self) -> Bool {
 }
 
 fn Rows.to_topology(self) -> Topology {
-  claim @has_hubs_of(result) and @has_devices_of(result)
+  claim @has_hubs_of(result) and @has_devices_of(result) and @has_cutoffs_of(result)
   claim if @has_right_ids() { @has_reports_of(result) }
 
   var hubs = Map<Name, Hub>()
@@ -151,7 +152,7 @@ fn Rows.to_topology(self) -> Topology {
 }
 
 fn rows_of(known: Topology) -> Rows {
-  claim result.has_hubs_of(known) and result.has_devices_of(known)
+  claim result.has_hubs_of(known) and result.has_devices_of(known) and result.has_cutoffs_of(known)
   claim result.has_right_ids() and result.has_reports_of(known)
 
   var rows = Rows {}
@@ -268,8 +269,11 @@ spec fn Rows.has_reports_of(self, known: Topology) -> Bool {
 
 spec fn Rows.has_devices_of(self, known: Topology) -> Bool {
   (every device: Name { @sightings.get(device) == known.sightings.get(device) })
-    and (every device: Name { @losses.get(device) == known.losses.get(device) })
-    and every hub: Name { @cutoffs.get(hub) == known.cutoffs.get(hub) }
+    and every device: Name { @losses.get(device) == known.losses.get(device) }
+}
+
+spec fn Rows.has_cutoffs_of(self, known: Topology) -> Bool {
+  every hub: Name { @cutoffs.get(hub) == known.cutoffs.get(hub) }
 }
 
 spec fn is_hub(saved: HubRow?, known: Hub?) -> Bool {

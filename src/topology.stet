@@ -4,6 +4,7 @@
 // keeping the later of two reports, and that gives the same result in either order.
 import sql { Row }
 import ./messages { Declaration, Generation, Name, Notification, Outcome, Port, Reset, Sequence }
+import ./resets_above { Cutoff }
 
 pub type Topology {
   pub readonly hubs: Map<Name, Hub> = Map(),
@@ -20,7 +21,7 @@ pub data Hub {
   ports: Port? = none,
   is_root: Bool = false,
   generation: Generation = 0,
-  // The lowest number that has arrived in this generation. The reset was no later than that.
+  // The lowest number to arrive in this generation, which dates its reset (resets_above.stet).
   first_sequence: Sequence? = none,
   // The latest report for each port in this generation.
   reports: Map<Port, Report> = Map(),
@@ -42,7 +43,7 @@ pub data Sighting is Row {
   port: Port,
   sequence: Sequence,
   // A hub further up has reset since this arrived. It isn't deleted, because it may have been sent
-  // after that reset and overtaken it. tree.stet tells which from the numbers.
+  // after that reset and overtaken it. resets_above.stet tells which from the numbers.
   is_cut_off: Bool = false,
 }
 
@@ -55,16 +56,6 @@ fn Sighting.is_later_than(self, other: Sighting) -> Bool {
 // What's left of a sighting once its hub has reset. Other hubs' news of the device only counts if
 // it has a higher number. The hub's own is later whatever its number, since its generation is.
 pub data Loss is Row { hub: Name, sequence: Sequence }
-
-// What a hub keeps of the resets above it, wherever it's moved to. They didn't raise its
-// generation, so only the numbers can tell its devices' old news from their new. Only a reset
-// changes this, so that the order of notifications doesn't matter.
-pub data Cutoff is Row {
-  // The hub whose reset was the latest. The number that followed that may still be on its way.
-  reset_hub: Name? = none,
-  // The number that followed the ones before.
-  sequence: Sequence = 0,
-}
 
 pub fn Topology.new() -> Topology { Topology {} }
 
@@ -96,14 +87,6 @@ pub fn Topology.is_seen_after(self, device: Str, sequence: Sequence) -> Bool {
   max(@sightings.get(device)?.sequence else 0, @losses.get(device)?.sequence else 0) > sequence
 }
 
-// Returns the number that followed the latest reset above this hub, wherever it was then. That's no
-// later than `attached_at`, the number that put it where it is now.
-pub fn Topology.cut_off_at(self, hub: Str, attached_at: Sequence) -> Sequence {
-  Cutoff { reset_hub, sequence } = @cutoffs.get(hub) else return 0
-  above = reset_hub else return min(sequence, attached_at)
-  min(max(sequence, @hubs.get(above)?.first_sequence else attached_at), attached_at)
-}
-
 pub fn Topology.declare(edit self, declaration: Declaration) {
   edit hub = @hubs.get_or_insert(declaration.hub, Hub {})
   hub.ports = declaration.ports
@@ -133,8 +116,8 @@ pub fn Topology.reset(edit self, reset: Reset) -> Outcome {
   if reset.generation < current { return :stale }
   if reset.generation == current { return :superseded }
 
-  number_cutoffs(edit @cutoffs, @sightings, @hubs, reset.hub)
-  cut_off_below(edit @sightings, edit @cutoffs, @hubs, reset.hub)
+  resets_above.number_cutoffs(edit @cutoffs, @sightings, @hubs, reset.hub)
+  resets_above.cut_off_below(edit @sightings, edit @cutoffs, @hubs, reset.hub)
   record_losses(edit @losses, @sightings, reset.hub)
   @sightings.retain((_, sighting) => sighting.hub != reset.hub)
   edit hub = @hubs.get_or_insert(reset.hub, Hub {})
@@ -154,58 +137,6 @@ fn record_losses(edit losses: Map<Name, Loss>, sightings: Map<Name, Sighting>, h
     sequence = max(sighting.sequence, losses.get(device)?.sequence else 0)
     losses[device] = Loss { hub, sequence }
   }
-}
-
-// `top` is about to lose the number that followed its last reset, so the hubs that this cut off
-// take it. Its next reset is nothing to do with those that have been seen somewhere else since.
-fn number_cutoffs(
-  edit cutoffs: Map<Name, Cutoff>,
-  sightings: Map<Name, Sighting>,
-  hubs: Map<Name, Hub>,
-  top: Str,
-) {
-  first = hubs.get(top)?.first_sequence else return
-  for hub, edit cutoff in cutoffs {
-    if cutoff.reset_hub != top { continue }
-    cutoff.sequence = max(cutoff.sequence, first)
-    if sightings.get(hub)?.is_cut_off == false { cutoff.reset_hub = none }
-  }
-}
-
-// This follows the reports and not the tree, since `top` may be detached itself. A device is only
-// reached from the one port where it was last seen, so only `top` could be reached twice.
-fn cut_off_below(
-  edit sightings: Map<Name, Sighting>,
-  edit cutoffs: Map<Name, Cutoff>,
-  hubs: Map<Name, Hub>,
-  top: Name,
-) {
-  claim every device: Name {
-    (was, now) = ((old sightings).get(device), sightings.get(device))
-    now?.hub == was?.hub and now?.port == was?.port and now?.sequence == was?.sequence
-  }
-
-  var pending: List<Str> = [top]
-  while pending.pop() is some(name) {
-    hub = hubs.get(name) else continue
-    if name != top { cutoffs.get_or_insert(name, Cutoff {}).follow(top, hubs) }
-    for port, report in hub.reports {
-      device = report.device else continue
-      edit seen = sightings.get(device) else continue
-      if seen.port != port or seen.hub != name { continue }
-      seen.is_cut_off = true
-      if device != top { pending.push(device) }
-    }
-  }
-}
-
-fn Cutoff.follow(edit self, top: Name, hubs: Map<Name, Hub>) {
-  if @reset_hub == top { return }
-  if @reset_hub is some(earlier) and hubs.get(earlier)?.first_sequence is some(first) {
-    @sequence = max(@sequence, first)
-  }
-
-  @reset_hub = top
 }
 
 pub fn Topology.notify(edit self, news: Notification) -> Outcome {

@@ -1,10 +1,12 @@
 // Works out a host's device tree from what its agent has reported.
 import ./messages { Name, Port, Sequence }
-import ./topology { Hub, Sighting, Topology }
+import ./resets_above
+import ./topology { Topology }
 
 pub data Tree {
   roots: Set<Name>,
-  // Where each device is, apart from the roots. A device that isn't here is detached.
+  // Where each device is, apart from the roots. A device that isn't here is detached. Each hub
+  // comes before the devices on it.
   places: Map<Name, Place>,
 }
 
@@ -17,8 +19,6 @@ pub data Place {
   attached_at: Sequence,
   // The number that followed the latest reset of any hub that is or was above the device.
   reset_above_at: Sequence,
-  // The highest number that put any hub above the device in its place.
-  hub_attached_at: Sequence = 0,
 }
 
 pub fn Tree.has(self, device: Str) -> Bool { @roots.has(device) or @places.has(device) }
@@ -81,29 +81,21 @@ pub fn place_of(topology: Topology, places: Map<Name, Place>, device: Name) -> P
     port: seen.port,
     depth: 1,
     attached_at: seen.sequence,
-    reset_above_at: max(reset_at(hub), topology.cut_off_at(device, seen.sequence)),
+    reset_above_at: max(
+      resets_above.own_number(hub),
+      resets_above.remembered_number(topology, device, seen.sequence),
+    ),
   }
 
   if hub.is_root { return here }
 
   above = try places.get(seen.hub)
-  if predates_reset(seen, above) { return none }
+  if resets_above.predates_reset(seen, above) { return none }
   Place {
     ..here,
     depth: above.depth + 1,
     reset_above_at: max(here.reset_above_at, above.reset_above_at),
-    hub_attached_at: max(above.attached_at, above.hub_attached_at),
   }
-}
-
-fn reset_at(hub: Hub) -> Sequence {
-  if hub.generation > 0 and hub.first_sequence is some(first) { first } else { 0 }
-}
-
-// A reset doesn't raise the generations of the hubs below, so their old news isn't stale, and may
-// arrive before the reset or after. Either way it mustn't bring back a device that has gone.
-fn predates_reset(seen: Sighting, hub: Place) -> Bool {
-  seen.sequence < hub.reset_above_at or (seen.is_cut_off and seen.sequence <= hub.attached_at)
 }
 
 spec fn is_sound(topology: Topology, places: Map<Name, Place>) -> Bool {
