@@ -3,13 +3,14 @@ import server/access_test { Customer }
 import server/scenarios { anonymous, wait }
 import server/two_worlds
 import ./lab { on, with_server }
+import ./sample_hosts
 
 with scenarios
 with Keys, KeyChecks = lab.database_keys()
 
 fn set_up(name: Str) -> Customer {
   admin = lab.log_in("admin")
-  (technician, agent) = (lab.add_technician(admin, name), lab.add_bench(admin, name))
+  (technician, agent) = (lab.add_technician(admin, name), sample_hosts.add_small(admin, name))
   spare = admin.post("/technicians", lab.credentials("{name}-spare")).text_at("id")
   expect lab.remove(admin, spare).status() == 204
   _ = lab.reset(agent, "root", 1)
@@ -40,7 +41,7 @@ test "strangers and other hosts' agents learn nothing of a host's devices" {
   set_time_limit(5m)
   two_worlds.run(with_server, worlds => {
     admin = lab.log_in("admin")
-    (agent, other) = (lab.add_bench(admin), lab.add_bench(admin, "bench-2"))
+    (agent, other) = (sample_hosts.add_small(admin), sample_hosts.add_small(admin, "bench-2"))
     _ = worlds.secretly(owner: admin, outsiders: [other, anonymous()], () => lab.notify(agent, [
       on("a", 2, "prototype", 9, generation: 1),
     ]))

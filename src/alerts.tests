@@ -3,11 +3,10 @@ import sim
 import server/db { Schema }
 import server/scenarios { TestClient, anonymous, kill, start, wait }
 import server/test_db
-import ./broken_host { acknowledge_alone, close_repair, listed, upload }
-import ./calm_host { reset_of }
 import ./database
-import ./lab { on, with_server }
+import ./lab { acknowledge_alone, close_repair, on, reset_of, upload, with_server }
 import ./main
+import ./sample_hosts
 
 with scenarios
 with Keys, KeyChecks = lab.database_keys()
@@ -15,7 +14,7 @@ with Keys, KeyChecks = lab.database_keys()
 test "an alert closes when its device returns to that host, and a second loss has its own" {
   with_server(() => {
     admin = lab.log_in("admin")
-    agents = [lab.add_bench(admin), lab.add_bench(admin, "bench-2")]
+    agents = [sample_hosts.add_small(admin), sample_hosts.add_small(admin, "bench-2")]
     for agent in agents { _ = lab.reset(agent, "a", 1) }
     wait(62s)
     expect lab.alerted(admin) == "disk disk"
@@ -34,7 +33,7 @@ test "an alert closes when its device returns to that host, and a second loss ha
 test "an acknowledged alert stays closed through the next storm" {
   with_server(() => {
     admin = lab.log_in("admin")
-    (ann, agent) = (lab.add_technician(admin, "ann"), lab.add_bench(admin))
+    (ann, agent) = (lab.add_technician(admin, "ann"), sample_hosts.add_small(admin))
     _ = lab.reset(agent, "a", 1)
     wait(62s)
     path = "/alerts/{ann.get("/alerts").int_at("items.0.id")}/acknowledge"
@@ -55,7 +54,7 @@ test "an acknowledged alert stays closed through the next storm" {
 test "a host that's retired during a storm raises no alert" {
   with_server(() => {
     admin = lab.log_in("admin")
-    _ = lab.reset(lab.add_bench(admin), "root", 1)
+    _ = lab.reset(sample_hosts.add_small(admin), "root", 1)
     expect admin.post("/hosts/1/retire", "").status() == 200
     wait(62s)
     expect lab.alerted(admin) == ""
@@ -65,7 +64,7 @@ test "a host that's retired during a storm raises no alert" {
 test "old news of a device's earlier port doesn't bring it back, or close its alert" {
   with_server(() => {
     admin = lab.log_in("admin")
-    agent = lab.add_bench(admin)
+    agent = sample_hosts.add_small(admin)
     (earlier, is_repeat) = (on("root", 3, "disk", 4), each(true, false))
     if is_repeat { _ = lab.notify(agent, [earlier]) }
     _ = lab.notify(agent, [on("a", 2, "disk", 5)])
@@ -85,12 +84,12 @@ test "old news of a device's earlier port doesn't bring it back, or close its al
 test "moving a hub doesn't bring back a device that a reset took, or close its alert" {
   with_server(() => {
     admin = lab.log_in("admin")
-    agent = calm_host.add(admin)
+    agent = sample_hosts.add_calm(admin)
     upload(agent, reset_of("a", 1), [on("a", 1, "disk", 8, 1), on("a", 2, "c", 9, 1)])
     upload(agent, reset_of("a", 2), [on("a", 1, "disk", 11, 2), on("a", 2, "c", 12, 2)])
     (late, is_after_move) = (on("c", 1, "probe", 10), each(false, true))
     if not is_after_move { upload(agent, [], [late]) }
-    calm_host.settle()
+    lab.settle()
     alerts = admin.get("/alerts?show=all").body
     expect lab.alerted(admin) == "probe"
 
@@ -99,7 +98,8 @@ test "moving a hub doesn't bring back a device that a reset took, or close its a
     upload(agent, [], [on("a", 2, none, 13, 2), on("root", 4, "c", 14)])
     if is_after_move { upload(agent, [], [late]) }
     expect lab.devices(admin) == "root a disk b phone d c"
-    expect admin.get("/alerts?show=all").body == alerts and listed(admin) == ["probe 1 root/4 c/1"]
+    expect admin.get("/alerts?show=all").body == alerts
+      and lab.repairs(admin) == ["probe 1 root/4 c/1"]
 
     upload(agent, [], [on("c", 1, "probe", 15)])
     expect lab.devices(admin) == "root a disk b phone d c probe" and lab.alerted(admin) == ""
@@ -130,11 +130,11 @@ test "nor does it if the reset came under a build that didn't remember it" {
 
 // ## A hub that's replugged with no reset
 
-// Adds a host whose storm took "a", with "disk", "c" and c's "probe".
-fn add_host_without_a(admin: TestClient) -> TestClient {
-  agent = calm_host.add(admin)
+// Adds the calm host, whose "a" is then unplugged during another hub's storm. Its next number is 9.
+fn add_with_a_unplugged(admin: TestClient) -> TestClient {
+  agent = sample_hosts.add_calm(admin)
   upload(agent, reset_of("d"), [on("root", 1, none, 8)])
-  calm_host.settle()
+  lab.settle()
   expect lab.alerted(admin) == "probe disk c a"
   agent
 }
@@ -142,40 +142,40 @@ fn add_host_without_a(admin: TestClient) -> TestClient {
 test "a device that only showed because its hub was replugged has an alert when it leaves" {
   with_server(() => {
     admin = lab.log_in("admin")
-    agent = add_host_without_a(admin)
+    agent = add_with_a_unplugged(admin)
     if each(false, true) { expect close_repair(admin, "a") == 4 }
     upload(agent, [], [on("root", 1, "a", 9)])
     expect lab.devices(admin) == "root a disk c probe b phone d" and lab.alerted(admin) == ""
     if each(false, true) {
-      calm_host.pass(5m)
+      lab.pass(5m)
       expect lab.clear(admin, 1, "{Clock.now()}").int_at("alerts") == 4
       kill()
       start([])
-      calm_host.pass(5m)
+      lab.pass(5m)
     }
 
     upload(agent, [], [on("a", 1, none, 10), on("a", 2, "c", 11), on("c", 1, "probe", 12)])
-    calm_host.pass(2m)
-    expect lab.alerted(admin) == "disk" and listed(admin) == ["disk 1 root/1 a/1"]
+    lab.pass(2m)
+    expect lab.alerted(admin) == "disk" and lab.repairs(admin) == ["disk 1 root/1 a/1"]
   })
 }
 
 test "one that was reported again, and is then unplugged, has none" {
   with_server(() => {
     admin = lab.log_in("admin")
-    agent = add_host_without_a(admin)
+    agent = add_with_a_unplugged(admin)
     upload(agent, [], [on("root", 1, "a", 9)])
     news = [on("a", 1, "disk", 10), on("a", 2, none, 11), on("a", 1, none, 12)]
     for part in news.chunks(each(2, 3)) { upload(agent, [], part) }
-    calm_host.pass(2m)
-    expect lab.alerted(admin) == "probe c" and listed(admin) == ["c 2 root/1 a/2"]
+    lab.pass(2m)
+    expect lab.alerted(admin) == "probe c" and lab.repairs(admin) == ["c 2 root/1 a/2"]
   })
 }
 
 test "it has one however often its hub is replugged, unless its alert was closed for good" {
   with_server(() => {
     admin = lab.log_in("admin")
-    agent = add_host_without_a(admin)
+    agent = add_with_a_unplugged(admin)
     acknowledge_alone(admin, "probe")
     for sequence, device in [some("a"), none, some("a"), none] {
       upload(agent, [], [on("root", 1, device, 9 + sequence)])
@@ -184,7 +184,7 @@ test "it has one however often its hub is replugged, unless its alert was closed
     upload(agent, [], [on("root", 4, "a", 13), on("a", 2, "c", 14)])
     upload(agent, [], [on("a", 1, "disk", 4)])  // The agent sends this again.
     upload(agent, [], [on("a", 1, none, 15), on("c", 1, none, 16)])
-    calm_host.pass(2m)
+    lab.pass(2m)
     expect lab.alerted(admin, "?show=all") == "disk probe disk c a" and lab.alerted(admin) == "disk"
   })
 }
@@ -192,20 +192,20 @@ test "it has one however often its hub is replugged, unless its alert was closed
 test "it has one in time while a storm goes on, and none if it's back just after its hub's reset" {
   with_server(() => {
     admin = lab.log_in("admin")
-    agent = add_host_without_a(admin)
+    agent = add_with_a_unplugged(admin)
     upload(agent, [], [on("root", 1, "a", 9)])
     upload(agent, reset_of("a"), [])
     wait(10s)
     upload(agent, [], [on("a", 2, "c", 10, generation: 1), on("c", 1, "probe", 11)])
     for generation in 2..5 {
-      calm_host.pass(35s)
+      lab.pass(35s)
       upload(agent, reset_of("d", generation), [])
     }
 
     for _ in 0..2 {
       expect lab.alerted(admin, "?show=all") == "disk probe disk c a"
       expect lab.alerted(admin) == "disk"
-      calm_host.settle()
+      lab.settle()
     }
   })
 }
@@ -213,7 +213,7 @@ test "it has one in time while a storm goes on, and none if it's back just after
 test "it has one if the server is down meanwhile, and none if its host is retired" {
   with_server(() => {
     admin = lab.log_in("admin")
-    agent = add_host_without_a(admin)
+    agent = add_with_a_unplugged(admin)
     upload(agent, [], [on("root", 1, "a", 9)])
     upload(agent, [], [on("a", 1, none, 10)])
     is_retired = each(false, true)
@@ -230,10 +230,10 @@ test "each has its own wait, even if one leaves just as another's alert is raise
   set_time_limit(5m)
   with_server(() => {
     admin = lab.log_in("admin")
-    agent = add_host_without_a(admin)
+    agent = add_with_a_unplugged(admin)
     upload(agent, [], [on("root", 1, "a", 9)])
     upload(agent, [], [on("a", 1, none, 10)])
-    calm_host.pass(59_900ms)
+    lab.pass(59_900ms)
     simulate(only: [], () => {
       wait(50ms * Sim.below(14))
       upload(agent, [], [on("a", 2, none, 11)])
@@ -241,7 +241,7 @@ test "each has its own wait, even if one leaves just as another's alert is raise
     })
 
     expect lab.alerted(admin) == "disk"
-    calm_host.settle()
+    lab.settle()
     expect lab.alerted(admin) == "probe c disk"
   })
 }
@@ -250,10 +250,10 @@ test "it's left with no open alert if it returns just as that's raised" {
   set_time_limit(5m)
   with_server(() => {
     admin = lab.log_in("admin")
-    agent = add_host_without_a(admin)
+    agent = add_with_a_unplugged(admin)
     upload(agent, [], [on("root", 1, "a", 9)])
     upload(agent, [], [on("a", 1, none, 10)])
-    calm_host.pass(59_900ms)
+    lab.pass(59_900ms)
     simulate(only: [], () => {
       wait(50ms * Sim.below(14))
       upload(agent, [], [on("a", 1, "disk", 11)])

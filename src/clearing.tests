@@ -2,13 +2,9 @@ import keys { KeyChecks }
 import tasks
 import time
 import server/scenarios { TestClient, anonymous, checkpoint, kill, start, wait }
-import ./broken_host {
-  acknowledge_alone, add_broken_host, bring_back_a, close_repair, id_of, listed, settle, upload,
-  with_server,
-}
-import ./calm_host { reset_of }
-import ./lab { on }
-import ./messages { Reset }
+import ./lab { acknowledge_alone, alert_id, close_repair, on, reset_of, upload, with_server }
+import ./messages { Notification }
+import ./sample_hosts { add_with_two_repairs, bring_back_a }
 
 with scenarios
 with Keys, KeyChecks = lab.database_keys()
@@ -22,7 +18,7 @@ fn note_time() -> Text {
 }
 
 // Returns the counts of history entries and of alerts that it cleared.
-fn clear(admin: TestClient, before: Str, host_id: Int = 1) -> (Int, Int) {
+fn clear_and_count(admin: TestClient, before: Str, host_id: Int = 1) -> (Int, Int) {
   reply = lab.clear(admin, host_id, before)
   expect reply.status() == 200
   (reply.int_at("history"), reply.int_at("alerts"))
@@ -39,25 +35,25 @@ fn all_alerts(admin: TestClient, host_id: Int = 1) -> Text {
 test "clearing takes the history that's earlier than the time, and none that's at it" {
   with_server(() => {
     admin = lab.log_in("admin")
-    _ = add_broken_host(admin)
+    _ = add_with_two_repairs(admin)
     later = admin.get("/hosts/1/history?limit=7")
     at = later.text_at("items.0.at")
-    expect clear(admin, at) == (8, 0)
+    expect clear_and_count(admin, at) == (8, 0)
     expect admin.get("/hosts/1/history").json_at("items") == later.json_at("items")
-    expect clear(admin, at) == (0, 0)
+    expect clear_and_count(admin, at) == (0, 0)
 
     just_after = (time.parse(at) else panic("`at` is a time")) + 1us
-    expect clear(admin, "{just_after}") == (7, 0)
+    expect clear_and_count(admin, "{just_after}") == (7, 0)
   })
 }
 
 test "the tree and the open alerts stay, even after a restart, and no entry's id is used again" {
   with_server(() => {
     admin = lab.log_in("admin")
-    agent = add_broken_host(admin)
+    agent = add_with_two_repairs(admin)
     last_id = admin.get("/hosts/1/history").int_at("items.0.id")
     alerts = admin.get("/alerts").body
-    expect clear(admin, note_time()) == (15, 0)
+    expect clear_and_count(admin, note_time()) == (15, 0)
     for _ in 0..2 {
       expect entries(admin) == 0 and lab.devices(admin) == "root b phone"
       expect lab.alerted(admin) == "probe disk cam c a" and admin.get("/alerts").body == alerts
@@ -73,7 +69,7 @@ test "the tree and the open alerts stay, even after a restart, and no entry's id
 test "a call that's refused clears nothing" {
   with_server(() => {
     admin = lab.log_in("admin")
-    (ann, agent) = (lab.add_technician(admin, "ann"), add_broken_host(admin))
+    (ann, agent) = (lab.add_technician(admin, "ann"), add_with_two_repairs(admin))
     acknowledge_alone(admin, "cam")
     (now, since) = (note_time(), checkpoint())
     for client in [anonymous(), agent] { expect lab.clear(client, 1, now).status() == 401 }
@@ -106,9 +102,9 @@ test "a call that's refused clears nothing" {
 test "a time long ago clears nothing" {
   with_server(() => {
     admin = lab.log_in("admin")
-    _ = add_broken_host(admin)
+    _ = add_with_two_repairs(admin)
     for before in ["1969-12-31T23:59:59.999Z", "0001-01-01T00:00:00Z", "0000-01-01T00:00:00Z"] {
-      expect clear(admin, before) == (0, 0)
+      expect clear_and_count(admin, before) == (0, 0)
     }
   })
 }
@@ -118,24 +114,21 @@ test "a time long ago clears nothing" {
 test "an alert is cleared by when its device returned, and not by when it was raised" {
   with_server(() => {
     admin = lab.log_in("admin")
-    agent = add_broken_host(admin)
-    (disk, before_return) = (id_of(admin, "disk"), note_time())
-    upload(
-      agent,
-      [Reset { hub: "a", generation: 1 }, Reset { hub: "c", generation: 1 }],
-      [
-        on("root", 1, "a", 10, generation: 1),
-        on("a", 1, "disk", 11, generation: 1),
-        on("a", 2, "c", 12, generation: 1),
-        on("c", 1, "probe", 13, generation: 1),
-      ],
-    )
-    settle()
-    expect clear(admin, before_return) == (15, 0)
-    expect clear(admin, admin.get("/alerts?show=all").text_at("items.0.returned_at")) == (0, 0)
+    agent = add_with_two_repairs(admin)
+    (disk, before_return) = (alert_id(admin, "disk"), note_time())
+    upload(agent, reset_of("a") + reset_of("c"), [
+      on("root", 1, "a", 10, generation: 1),
+      on("a", 1, "disk", 11, generation: 1),
+      on("a", 2, "c", 12, generation: 1),
+      on("c", 1, "probe", 13, generation: 1),
+    ])
+    lab.settle()
+    expect clear_and_count(admin, before_return) == (15, 0)
+    expect clear_and_count(admin, admin.get("/alerts?show=all").text_at("items.0.returned_at"))
+      == (0, 0)
 
     since = checkpoint()
-    expect clear(admin, note_time()) == (6, 4)
+    expect clear_and_count(admin, note_time()) == (6, 4)
     admin_id = admin.get("/technicians").text_at("items.0.id")
     expect since.was_logged("admin {admin_id} cleared host 1: history 6, alerts 4")
     expect all_alerts(admin) == "cam"
@@ -148,15 +141,15 @@ test "an alert is cleared by when its device returned, and not by when it was ra
 test "an alert is cleared by its acknowledgement or its device's return, whichever came first" {
   with_server(() => {
     admin = lab.log_in("admin")
-    agent = add_broken_host(admin)
-    return_cam: List<messages.Notification> = [on("b", 2, "cam", 10, generation: 1)]
+    agent = add_with_two_repairs(admin)
+    return_cam: List<Notification> = [on("b", 2, "cam", 10, generation: 1)]
     is_return_first = each(false, true)
     if is_return_first { upload(agent, [], return_cam) } else { acknowledge_alone(admin, "cam") }
     noted = note_time()
     if is_return_first { acknowledge_alone(admin, "cam") } else { upload(agent, [], return_cam) }
-    settle()
+    lab.settle()
 
-    expect clear(admin, noted) == (if is_return_first { 16 } else { 15 }, 1)
+    expect clear_and_count(admin, noted) == (if is_return_first { 16 } else { 15 }, 1)
     expect lab.column(admin.get("/hosts/1/history"), "items", "device")
       == if is_return_first { "" } else { "cam" }
     expect all_alerts(admin) == "probe disk c a"
@@ -166,13 +159,13 @@ test "an alert is cleared by its acknowledgement or its device's return, whichev
 test "a retired host is cleared, and another host keeps all that it has" {
   with_server(() => {
     admin = lab.log_in("admin")
-    for name in ["bench-1", "bench-2"] { _ = add_broken_host(admin, name) }
+    for name in ["bench-1", "bench-2"] { _ = add_with_two_repairs(admin, name) }
     for host_id in [1, 2] {
-      expect admin.post("/alerts/{id_of(admin, "cam", host_id)}/acknowledge", "").status() == 200
+      expect admin.post("/alerts/{alert_id(admin, "cam", host_id)}/acknowledge", "").status() == 200
     }
 
     expect admin.post("/hosts/1/retire", "").status() == 200
-    expect clear(admin, note_time()) == (15, 1)
+    expect clear_and_count(admin, note_time()) == (15, 1)
     expect entries(admin, 2) == 15 and all_alerts(admin, 2) == "probe disk cam c a"
   })
 }
@@ -180,29 +173,30 @@ test "a retired host is cleared, and another host keeps all that it has" {
 test "a device whose alert was cleared gets another only if it's lost again, with a new id" {
   with_server(() => {
     admin = lab.log_in("admin")
-    agent = add_broken_host(admin)
-    last_id = id_of(admin, "probe")
+    agent = add_with_two_repairs(admin)
+    last_id = alert_id(admin, "probe")
     for device in ["probe", "cam"] { acknowledge_alone(admin, device) }
-    expect clear(admin, note_time()) == (15, 2)
+    expect clear_and_count(admin, note_time()) == (15, 2)
 
-    upload(agent, [Reset { hub: "b", generation: 2 }], [on("b", 1, "phone", 10, generation: 2)])
-    settle()
+    upload(agent, reset_of("b", 2), [on("b", 1, "phone", 10, generation: 2)])
+    lab.settle()
     expect all_alerts(admin) == "disk c a"
 
     upload(agent, [], [on("b", 2, "cam", 11, generation: 2)])
-    upload(agent, [Reset { hub: "b", generation: 3 }], [on("b", 1, "phone", 12, generation: 3)])
-    settle()
-    expect all_alerts(admin) == "cam disk c a" and id_of(admin, "cam") > last_id
+    upload(agent, reset_of("b", 3), [on("b", 1, "phone", 12, generation: 3)])
+    lab.settle()
+    expect all_alerts(admin) == "cam disk c a" and alert_id(admin, "cam") > last_id
   })
 }
 
 test "clearing during a storm loses none of its alerts" {
   with_server(() => {
     admin = lab.log_in("admin")
-    _ = lab.reset(add_broken_host(admin), "b", 2)
+    _ = lab.reset(add_with_two_repairs(admin), "b", 2)
     wait(10ms)
-    expect clear(admin, "{Clock.now()}") == (17, 0) and all_alerts(admin) == "probe disk cam c a"
-    settle()
+    expect clear_and_count(admin, "{Clock.now()}") == (17, 0)
+      and all_alerts(admin) == "probe disk cam c a"
+    lab.settle()
     expect lab.alerted(admin) == "phone probe disk cam c a"
   })
 }
@@ -212,33 +206,20 @@ test "clearing during a storm loses none of its alerts" {
 test "a hub's acknowledged alert stays while open alerts are behind it" {
   with_server(() => {
     admin = lab.log_in("admin")
-    _ = add_broken_host(admin)
+    _ = add_with_two_repairs(admin)
     acknowledge_alone(admin, "a")
-    expect clear(admin, note_time()) == (15, 0)
-    expect listed(admin) == ["cam 1 root/2 b/2", "a 3 root/1"]
+    expect clear_and_count(admin, note_time()) == (15, 0)
+    expect lab.repairs(admin) == ["cam 1 root/2 b/2", "a 3 root/1"]
   })
 }
 
-// Adds a host that has lost "a", with "disk", "c" and c's "probe".
-fn add_host_without_a(admin: TestClient) -> TestClient {
-  agent = calm_host.add(admin)
-  upload(agent, reset_of("root"), [
-    on("root", 2, "b", 8, generation: 1),
-    on("root", 3, "d", 9, generation: 1),
-    on("b", 1, "phone", 10),
-  ])
-  calm_host.settle()
-  expect lab.alerted(admin) == "probe disk c a"
-  agent
-}
-
 test "a repair stays whole when its hubs' alerts are acknowledged and the host is cleared" {
-  lab.with_server(() => {
+  with_server(() => {
     admin = lab.log_in("admin")
-    agent = add_host_without_a(admin)
+    agent = sample_hosts.add_with_one_repair(admin)
     for device in ["a", "c"] { acknowledge_alone(admin, device) }
-    expect clear(admin, note_time()).1 == 0 and listed(admin) == ["a 2 root/1"]
-    expect close_repair(admin, "a") == 2 and clear(admin, note_time()).1 == 0
+    expect clear_and_count(admin, note_time()).1 == 0 and lab.repairs(admin) == ["a 2 root/1"]
+    expect close_repair(admin, "a") == 2 and clear_and_count(admin, note_time()).1 == 0
 
     upload(agent, reset_of("a"), [on("root", 1, "a", 11, generation: 1)])
     expect lab.alerted(admin) == "probe disk"
@@ -246,31 +227,31 @@ test "a repair stays whole when its hubs' alerts are acknowledged and the host i
 }
 
 test "a hub's alert is cleared once no open alert is behind it, on a retired host too" {
-  lab.with_server(() => {
+  with_server(() => {
     admin = lab.log_in("admin")
-    _ = add_host_without_a(admin)
+    _ = sample_hosts.add_with_one_repair(admin)
     if each(false, true) { expect admin.post("/hosts/1/retire", "").status() == 200 }
     for device in ["a", "c", "probe"] { acknowledge_alone(admin, device) }
-    expect clear(admin, note_time()).1 == 2 and listed(admin) == ["a 1 root/1"]
+    expect clear_and_count(admin, note_time()).1 == 2 and lab.repairs(admin) == ["a 1 root/1"]
 
     acknowledge_alone(admin, "disk")
-    expect clear(admin, note_time()).1 == 2 and all_alerts(admin) == ""
+    expect clear_and_count(admin, note_time()).1 == 2 and all_alerts(admin) == ""
   })
 }
 
 test "what's set aside stays, and opens again just when its hub is back or replaced" {
   with_server(() => {
     admin = lab.log_in("admin")
-    agent = add_broken_host(admin)
+    agent = add_with_two_repairs(admin)
     expect close_repair(admin, "a") == 4 and close_repair(admin, "cam") == 1
-    expect clear(admin, note_time()) == (15, 1) and all_alerts(admin) == "probe disk c a"
+    expect clear_and_count(admin, note_time()) == (15, 1) and all_alerts(admin) == "probe disk c a"
 
     upload(agent, [], [on("b", 3, "mouse", 10, generation: 1)])
     expect lab.alerted(admin) == ""
     is_back = each(true, false)
     upload(agent, [], [on("root", 1, if is_back { "a" } else { "spare" }, 11, generation: 1)])
     expect lab.alerted(admin) == "probe disk c"
-    expect clear(admin, note_time()) == (2, if is_back { 1 } else { 0 })
+    expect clear_and_count(admin, note_time()) == (2, if is_back { 1 } else { 0 })
     expect all_alerts(admin) == if is_back { "probe disk c" } else { "probe disk c a" }
   })
 }
@@ -278,28 +259,28 @@ test "what's set aside stays, and opens again just when its hub is back or repla
 test "a hub's alert that's closed for good stays only while one that's set aside waits for it" {
   with_server(() => {
     admin = lab.log_in("admin")
-    agent = add_broken_host(admin)
+    agent = add_with_two_repairs(admin)
     expect close_repair(admin, "a") == 4
     for device in ["c", "disk"] { acknowledge_alone(admin, device) }
-    expect clear(admin, note_time()) == (15, 1) and all_alerts(admin) == "probe cam c a"
+    expect clear_and_count(admin, note_time()) == (15, 1) and all_alerts(admin) == "probe cam c a"
     upload(agent, [], [on("b", 3, "mouse", 10, generation: 1)])
     expect lab.alerted(admin) == "cam"
 
     acknowledge_alone(admin, "probe")
-    expect clear(admin, note_time()) == (1, 3) and all_alerts(admin) == "cam"
+    expect clear_and_count(admin, note_time()) == (1, 3) and all_alerts(admin) == "cam"
   })
 }
 
 test "a hub's alert is cleared if it's above the cause that the others wait for" {
   with_server(() => {
     admin = lab.log_in("admin")
-    agent = add_broken_host(admin)
+    agent = add_with_two_repairs(admin)
     bring_back_a(agent)
     expect close_repair(admin, "c") == 2
     _ = lab.reset(agent, "root", 2)
-    settle()
+    lab.settle()
     for device in ["a", "disk"] { acknowledge_alone(admin, device) }
-    expect clear(admin, note_time()).1 == 3 and all_alerts(admin) == "phone b probe cam c"
+    expect clear_and_count(admin, note_time()).1 == 3 and all_alerts(admin) == "phone b probe cam c"
 
     upload(agent, [], [on("root", 3, "mouse", 11, generation: 2)])
     expect lab.alerted(admin) == "phone b cam"
@@ -315,14 +296,14 @@ test "a hub's alert is cleared if it's above the cause that the others wait for"
 test "what's set aside is cleared once it can't open again" {
   with_server(() => {
     admin = lab.log_in("admin")
-    agent = add_broken_host(admin)
+    agent = add_with_two_repairs(admin)
     expect close_repair(admin, "a") == 4
     noted = note_time()
     upload(agent, [], [on("b", 3, "disk", 10, generation: 1)])
-    expect clear(admin, noted) == (15, 1) and all_alerts(admin) == "probe cam c a"
+    expect clear_and_count(admin, noted) == (15, 1) and all_alerts(admin) == "probe cam c a"
 
     expect admin.post("/hosts/1/retire", "").status() == 200
-    expect clear(admin, noted) == (0, 3) and all_alerts(admin) == "cam"
+    expect clear_and_count(admin, noted) == (0, 3) and all_alerts(admin) == "cam"
   })
 }
 
@@ -332,7 +313,7 @@ test "a fault clears both the history and the alerts, or neither" {
   set_time_limit(5m)
   with_server(() => {
     admin = lab.log_in("admin")
-    _ = add_broken_host(admin)
+    _ = add_with_two_repairs(admin)
     acknowledge_alone(admin, "cam")
     now = note_time()
     reply = simulate(() => lab.clear(admin, 1, now))
@@ -350,7 +331,7 @@ test "two clearings that race with an upload count each record once, and leave w
   set_time_limit(5m)
   with_server(() => {
     admin = lab.log_in("admin")
-    agent = add_broken_host(admin)
+    agent = add_with_two_repairs(admin)
     expect close_repair(admin, "a") == 4 and close_repair(admin, "cam") == 1
     now = note_time()
     replies = simulate(only: [], () => tasks.map_index(3, i => {

@@ -199,7 +199,7 @@ fn Model.clear_on(edit self, admin: TestClient, round: Int, began_at: Moment) {
 }
 
 fn play(seed: Seed, has_clearings: Bool) {
-  lab.with_setting("SETTLE_TIME=1s", () => {
+  lab.with_settle_time(1s, () => {
     admin = lab.log_in("admin")
     agent = drawn_storms.add_host(admin, "bench-1")
     var rng = random.new(u64(seed)), real = Bench { agent: :reports_every_reset }, model = Model {}
@@ -250,7 +250,7 @@ test "clearing never changes the listed repairs, in whatever order alerts are ac
   seed: Seed,
 ) {
   set_time_limit(5m)
-  lab.with_setting("SETTLE_TIME=1s", () => {
+  lab.with_settle_time(1s, () => {
     admin = lab.log_in("admin")
     agent = drawn_storms.add_host(admin, "bench-1")
     var rng = random.new(u64(seed)), real = Bench { agent: :reports_every_reset }

@@ -13,7 +13,7 @@ with Keys, KeyChecks = lab.database_keys()
 
 // Things happen at ticks. A storm settles between two of them, so the job's delay doesn't show.
 const tick = 4s
-const settle_time = "SETTLE_TIME=10s"
+const settle_time = 10s
 const ticks_within_settle_time = 2
 
 // While a storm goes on, an alert comes after five to seven times the settle time.
@@ -85,7 +85,7 @@ test "a storm leaves one open alert for each device that it took, and none for t
   seed: Seed,
 ) {
   set_time_limit(5m)
-  lab.with_setting(settle_time, () => {
+  lab.with_settle_time(settle_time, () => {
     admin = lab.log_in("admin")
     agent = add_host(admin, "bench-1")
     var rng = random.new(u64(seed)), real = Bench { agent: :reports_every_reset }
@@ -128,7 +128,7 @@ test "a storm leaves one open alert for each device that it took, and none for t
 
 // Hub 1 loses its power, with most of the devices below it, and comes back with some of them.
 fn check_power_cut(seed: Seed, report_cut: fn(TestClient, edit Bench, edit random.Rng)) {
-  lab.with_setting(settle_time, () => {
+  lab.with_settle_time(settle_time, () => {
     admin = lab.log_in("admin")
     agent = add_host(admin, "bench-1")
     var rng = random.new(u64(seed)), real = Bench { agent: :reports_every_reset }
@@ -191,7 +191,7 @@ test "a storm that never ends leaves one alert for each device that it took, and
   seed: Seed,
 ) {
   set_time_limit(5m)
-  lab.with_setting(settle_time, () => {
+  lab.with_settle_time(settle_time, () => {
     admin = lab.log_in("admin")
     agent = add_host(admin, "bench-1")
     var rng = random.new(u64(seed)), real = Bench { agent: :reports_every_reset }
@@ -229,7 +229,7 @@ test "a power cut leaves one alert for each hub that it killed, and for all that
   seed: Seed,
 ) {
   set_time_limit(5m)
-  lab.with_setting(settle_time, () => {
+  lab.with_settle_time(settle_time, () => {
     admin = lab.log_in("admin")
     agent = add_host(admin, "bench-1")
     var rng = random.new(u64(seed)), real = Bench { agent: :reports_every_reset }
@@ -282,7 +282,7 @@ test "a device that a storm took has an open alert until it's back, however its 
   seed: Seed,
 ) {
   set_time_limit(5m)
-  lab.with_setting(settle_time, () => {
+  lab.with_settle_time(settle_time, () => {
     admin = lab.log_in("admin")
     agent = add_host(admin, "bench-1")
     var rng = random.new(u64(seed)), real = Bench { agent: :reports_every_reset }
@@ -325,7 +325,7 @@ test "a device that a storm took has an open alert until it's back, however its 
 
 test "a storm raises no alert for what was unplugged on purpose before it" (seed: Seed) {
   set_time_limit(5m)
-  lab.with_setting(settle_time, () => {
+  lab.with_settle_time(settle_time, () => {
     admin = lab.log_in("admin")
     agent = add_host(admin, "bench-1")
     var rng = random.new(u64(seed)), real = Bench { agent: :reports_every_reset }
@@ -581,7 +581,7 @@ fn draw_faulty_ticks(edit rng: random.Rng) -> List<Int> {
 }
 
 fn check_rules(seed: Seed, has_faulty_hub: Bool, events: Events) {
-  lab.with_setting(settle_time, () => {
+  lab.with_settle_time(settle_time, () => {
     admin = lab.log_in("admin")
     var rng = random.new(u64(seed)), hosts = List<Host>()
     for id in 1..=2 {

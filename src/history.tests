@@ -1,6 +1,7 @@
 import keys { KeyChecks }
 import server/scenarios { anonymous }
 import ./lab { on, with_server }
+import ./sample_hosts
 
 with scenarios
 with Keys, KeyChecks = lab.database_keys()
@@ -8,7 +9,7 @@ with Keys, KeyChecks = lab.database_keys()
 test "the history has each change, newest first, and nothing for a repeat or stale news" {
   with_server(() => {
     admin = lab.log_in("admin")
-    (agent, _) = (lab.add_bench(admin), lab.add_bench(admin, "bench-2"))
+    (agent, _) = (sample_hosts.add_small(admin), sample_hosts.add_small(admin, "bench-2"))
     for _ in 0..2 {
       _ = lab.reset(agent, "a", 1)
       _ = lab.notify(agent, [on("a", 2, "camera", 4), on("a", 3, "mouse", 5, generation: 1)])

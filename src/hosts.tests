@@ -3,6 +3,7 @@ import tasks
 import server/scenarios { anonymous, wait }
 import server/test_db
 import ./lab { with_server }
+import ./sample_hosts
 
 with scenarios
 with Keys, KeyChecks = lab.database_keys()
@@ -36,7 +37,7 @@ test "a key takes an admin and their password, and isn't a technician's sign-in"
 test "a new key ends the last one" {
   with_server(() => {
     admin = lab.log_in("admin")
-    first = lab.add_bench(admin)
+    first = sample_hosts.add_small(admin)
     second = lab.new_agent(admin, 1)
     expect lab.reset(first, "root", 1).status() == 401
     expect lab.reset(second, "a", 1).status() == 200
@@ -47,7 +48,7 @@ test "a new key ends the last one" {
 test "a retired host keeps its tree, loses its key for good, and frees its name" {
   with_server(() => {
     admin = lab.log_in("admin")
-    (retired, other) = (lab.add_bench(admin), lab.add_bench(admin, "bench-2"))
+    (retired, other) = (sample_hosts.add_small(admin), sample_hosts.add_small(admin, "bench-2"))
     expect lab.add_technician(admin, "ann").post("/hosts/1/retire", "").status() == 403
     expect admin.post("/hosts/3/retire", "").status() == 404
 
@@ -66,7 +67,7 @@ test "no key outlasts a retirement that it races" {
   set_time_limit(120s)
   with_server(() => {
     admin = lab.log_in("admin")
-    agent = lab.add_bench(admin)
+    agent = sample_hosts.add_small(admin)
     replies = simulate(only: [], () => tasks.map_index(3, i => match i {
       0 => lab.ask_for_key(admin, 1)
       1 => admin.post("/hosts/1/retire", "")
@@ -82,7 +83,7 @@ test "no key outlasts a retirement that it races" {
 test "a key outlasts its admin's session and password" {
   with_server(() => {
     admin = lab.log_in("admin")
-    agent = lab.add_bench(admin)
+    agent = sample_hosts.add_small(admin)
     change = `{"password":"admin's password","new_password":"a better password"}`
     expect admin.post("/password", change).status() == 200
     scenarios.move_clock(24h * 800)

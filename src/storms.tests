@@ -1,15 +1,13 @@
-import json
 import keys { KeyChecks }
 import sim
 import server/db { Schema }
 import server/scenarios { TestClient, anonymous, kill, start, wait }
 import server/test_db
-import ./broken_host { listed, upload }
-import ./calm_host { reset_of }
 import ./database
-import ./lab { on, with_server }
+import ./lab { on, reset_of, upload, with_server }
 import ./main
-import ./messages { Declaration, Generation, Name, Notification, Port, Sequence }
+import ./messages { Generation, Name, Notification, Port, Sequence }
+import ./sample_hosts
 
 with scenarios
 with Keys, KeyChecks = lab.database_keys()
@@ -17,7 +15,7 @@ with Keys, KeyChecks = lab.database_keys()
 test "a device that stays missing gets one alert, a minute after the storm's last reset" {
   with_server(() => {
     admin = lab.log_in("admin")
-    (agent, _) = (lab.add_bench(admin), lab.add_bench(admin, "bench-2"))
+    (agent, _) = (sample_hosts.add_small(admin), sample_hosts.add_small(admin, "bench-2"))
     _ = lab.reset(agent, "root", 1)
     wait(50s)
     _ = lab.reset(agent, "root", 2)
@@ -42,7 +40,7 @@ test "a device that stays missing gets one alert, a minute after the storm's las
 test "a device that's unplugged gets no alert, unless a storm follows within a minute" {
   with_server(() => {
     admin = lab.log_in("admin")
-    agent = lab.add_bench(admin)
+    agent = sample_hosts.add_small(admin)
     _ = lab.notify(agent, [on("root", 2, none, 4)])
     wait(62s)
     expect lab.alerted(admin) == ""
@@ -58,7 +56,7 @@ test "a device that's unplugged gets no alert, unless a storm follows within a m
 test "a storm that settles forgets the devices that were unplugged on purpose" {
   with_server(() => {
     admin = lab.log_in("admin")
-    agent = lab.add_bench(admin)
+    agent = sample_hosts.add_small(admin)
     _ = lab.notify(agent, [on("root", 2, none, 4)])
     wait(62s)
     _ = lab.reset(agent, "b", 1)
@@ -70,7 +68,7 @@ test "a storm that settles forgets the devices that were unplugged on purpose" {
 test "a hub that was off for long comes back without its device" {
   with_server(() => {
     admin = lab.log_in("admin")
-    agent = lab.add_bench(admin)
+    agent = sample_hosts.add_small(admin)
     _ = lab.notify(agent, [on("root", 1, none, 4)])
     wait(5m)
     _ = lab.notify(agent, [on("root", 2, "mouse", 5, generation: 1)])
@@ -87,7 +85,7 @@ test "a hub that was off for long comes back without its device" {
 test "a hub that was off for long comes back without the hub below it, or that hub's device" {
   with_server(() => {
     admin = lab.log_in("admin")
-    agent = lab.add_bench(admin)
+    agent = sample_hosts.add_small(admin)
     _ = agent.post("/uploads", `{"hubs":[{"hub":"b","ports":4}]}`)
     _ = lab.notify(agent, [on("a", 2, "b", 4), on("b", 1, "camera", 5)])
     _ = lab.notify(agent, [on("root", 1, none, 6)])
@@ -101,36 +99,19 @@ test "a hub that was off for long comes back without the hub below it, or that h
   })
 }
 
-// Adds a host that has been calm for ten minutes, with a disk and a camera on the hub "a", a phone
-// on "b", and a spare hub "c".
-fn add_calm_host(admin: TestClient) -> TestClient {
-  agent = lab.add_host(admin, "bench-1")
-  hubs = ["root", "a", "b", "c"].map(hub => Declaration { hub, ports: 4, is_root: hub == "root" })
-  expect agent.post("/uploads", json.object().put("hubs", hubs).finish()).status() == 200
-  _ = lab.notify(agent, [
-    on("root", 1, "a", 1),
-    on("root", 2, "b", 2),
-    on("a", 1, "disk", 3),
-    on("a", 2, "cam", 4),
-    on("b", 1, "phone", 5),
-  ])
-  scenarios.move_clock(10m)
-  agent
-}
-
 test "a device whose port is reported empty up to a minute before its hub's left along with it" {
   with_server(() => {
     admin = lab.log_in("admin")
-    agent = add_calm_host(admin)
+    agent = sample_hosts.add_calm(admin)
     gap = each(1s, 59s, 61s, 2m)
-    _ = lab.notify(agent, [on("a", 1, none, 6)])
+    _ = lab.notify(agent, [on("a", 1, none, 8)])
     wait(gap)
-    _ = lab.notify(agent, [on("root", 1, none, 7)])
+    _ = lab.notify(agent, [on("root", 1, none, 9)])
     wait(5m)
     expect lab.alerted(admin) == ""
 
     _ = lab.reset(agent, "a", 1)
-    _ = lab.notify(agent, [on("root", 1, "a", 8), on("a", 2, "cam", 9, generation: 1)])
+    _ = lab.notify(agent, all_of_a(1).filter(news => news.device != "disk"))
     wait(62s)
     expect lab.alerted(admin, "?show=all") == if gap < 1m { "disk" } else { "" }
     if gap < 1m {
@@ -145,21 +126,16 @@ test "a device whose port is reported empty up to a minute before its hub's left
 test "a power cut that's reported from the bottom up may take a minute at each level" {
   with_server(() => {
     admin = lab.log_in("admin")
-    agent = add_calm_host(admin)
-    _ = lab.notify(agent, [on("a", 3, "c", 6), on("c", 1, "probe", 7)])
+    agent = sample_hosts.add_calm(admin)
     _ = lab.notify(agent, [on("c", 1, none, 8)])
     wait(40s)
-    _ = lab.notify(agent, [on("a", 3, none, 9)])
+    _ = lab.notify(agent, [on("a", 2, none, 9)])
     wait(40s)
     _ = lab.notify(agent, [on("root", 1, none, 10)])
     wait(5m)
 
     _ = lab.reset(agent, "a", 1)
-    _ = lab.notify(agent, [
-      on("root", 1, "a", 11),
-      on("a", 1, "disk", 12, generation: 1),
-      on("a", 2, "cam", 13, generation: 1),
-    ])
+    _ = lab.notify(agent, [on("root", 1, "a", 11), on("a", 1, "disk", 12, generation: 1)])
     wait(62s)
     expect lab.alerted(admin, "?show=all") == "probe c"
   })
@@ -170,7 +146,7 @@ fn cut_a_and_b(agent: TestClient, gap: Duration) {
   var news: List<Notification> = [on("root", 1, none, 8), on("root", 2, none, 9)]
   if gap < 0s { news.reverse() }
   upload(agent, [], [news[0]])
-  calm_host.pass(max(gap, 0s - gap))
+  lab.pass(max(gap, 0s - gap))
   upload(agent, [], [news[1]])
 }
 
@@ -187,27 +163,27 @@ test "a hub that left within a minute of one that returns from a cut gets an ale
   set_time_limit(120s)
   with_server(() => {
     admin = lab.log_in("admin")
-    agent = calm_host.add(admin)
+    agent = sample_hosts.add_calm(admin)
     gap = each(30s, -30s, 59s, -59s, 61s, -61s, 2m)
     cut_a_and_b(agent, gap)
-    calm_host.pass(150s)
+    lab.pass(150s)
     if each(false, true) { upload(agent, reset_of("d"), []) }
-    for _ in 0..2 { calm_host.pass(75s) }
+    for _ in 0..2 { lab.pass(75s) }
     expect lab.alerted(admin) == ""
 
     if each(false, true) {
       upload(agent, [], all_of_a(1)[..1])
-      calm_host.pass(30s)
+      lab.pass(30s)
     }
 
     upload(agent, reset_of("a"), all_of_a(1))
-    calm_host.settle()
+    lab.settle()
     is_together = -1m < gap < 1m
     expect lab.alerted(admin, "?show=all") == if is_together { "phone b" } else { "" }
     if is_together {
       left_at = admin.get("/hosts/1/history?device=b").text_at("items.0.at")
       expect lab.column(admin.get("/alerts"), "items", "missing_since") == "{left_at} {left_at}"
-      expect listed(admin) == ["b 2 root/2"]
+      expect lab.repairs(admin) == ["b 2 root/2"]
     }
   })
 }
@@ -215,22 +191,22 @@ test "a hub that left within a minute of one that returns from a cut gets an ale
 test "it gets one even if that hub had an alert which was cleared, and that gets no second" {
   with_server(() => {
     admin = lab.log_in("admin")
-    agent = calm_host.add(admin)
+    agent = sample_hosts.add_calm(admin)
     cut_a_and_b(agent, -50s)
     upload(agent, [], [on("root", 3, none, 10)])
-    calm_host.pass(30s)
+    lab.pass(30s)
     upload(agent, reset_of("faulty"), [])
-    calm_host.settle()
+    lab.settle()
     expect lab.alerted(admin) == "probe disk d c a"
     for id in 1..=5 {
       expect admin.post("/alerts/{id}/acknowledge", "").status() == 200
     }
 
-    calm_host.pass(5m)
+    lab.pass(5m)
     expect lab.clear(admin, 1, "{Clock.now()}").int_at("alerts") == 5
 
     upload(agent, reset_of("a"), [on("root", 1, "a", 11)])
-    calm_host.settle()
+    lab.settle()
     expect lab.alerted(admin, "?show=all") == "phone b"
   })
 }
@@ -254,7 +230,7 @@ test "it gets one if the cut began under a build that forgot when hubs left" {
   test_db.run(main.main, old_steps, settings: lab.first_admin, inserts: inserts, () => {
     admin = lab.log_in("admin")
     upload(lab.new_agent(admin, 1), reset_of("a"), [on("root", 1, "a", 2)])
-    calm_host.settle()
+    lab.settle()
     expect lab.alerted(admin) == "phone b d"
   })
 }
@@ -262,13 +238,13 @@ test "it gets one if the cut began under a build that forgot when hubs left" {
 test "it gets none if that hub's return isn't from a cut" {
   with_server(() => {
     admin = lab.log_in("admin")
-    agent = calm_host.add(admin)
+    agent = sample_hosts.add_calm(admin)
     cut_a_and_b(agent, 30s)
-    calm_host.pass(5m)
+    lab.pass(5m)
     upload(agent, [], all_of_a(0))
-    calm_host.pass(each(61s, 5m))
+    lab.pass(each(61s, 5m))
     upload(agent, reset_of("d"), [])
-    calm_host.settle()
+    lab.settle()
     expect lab.alerted(admin, "?show=all") == ""
   })
 }
@@ -276,16 +252,16 @@ test "it gets none if that hub's return isn't from a cut" {
 test "a device that was taken off an unplugged hub gets no alert from a later storm" {
   with_server(() => {
     admin = lab.log_in("admin")
-    agent = calm_host.add(admin)
+    agent = sample_hosts.add_calm(admin)
     upload(agent, [], [on("root", 1, none, 8)])
-    calm_host.pass(5m)
+    lab.pass(5m)
     upload(
       agent,
       [],
       [on("root", 1, "a", 9), on("a", 1, none, 10), on("a", 2, "c", 11), on("c", 1, "probe", 12)],
     )
     gap = each(5m, 61s, 59s, 30s)
-    calm_host.pass(gap)
+    lab.pass(gap)
     if each(false, true) {
       upload(agent, reset_of("d"), [])
     } else {
@@ -304,7 +280,7 @@ test "a device that was taken off an unplugged hub gets no alert from a later st
       )
     }
 
-    calm_host.settle()
+    lab.settle()
     expect lab.alerted(admin, "?show=all") == if gap < 1m { "disk" } else { "" }
   })
 }
@@ -312,14 +288,14 @@ test "a device that was taken off an unplugged hub gets no alert from a later st
 test "nor does one further down, even if the hub returns from a power cut later" {
   with_server(() => {
     admin = lab.log_in("admin")
-    agent = calm_host.add(admin)
+    agent = sample_hosts.add_calm(admin)
     upload(agent, [], [on("root", 1, none, 8)])
     upload(agent, [], [on("root", 1, "a", 9), on("a", 1, "disk", 10), on("a", 2, none, 11)])
-    if each(false, true) { calm_host.pass(5m) }
+    if each(false, true) { lab.pass(5m) }
     upload(agent, [], [on("root", 1, none, 12)])
-    calm_host.pass(5m)
+    lab.pass(5m)
     upload(agent, reset_of("a") + reset_of("c"), [on("root", 1, "a", 13), on("root", 4, "c", 14)])
-    calm_host.settle()
+    lab.settle()
     expect lab.alerted(admin, "?show=all") == "disk"
   })
 }
@@ -327,13 +303,13 @@ test "nor does one further down, even if the hub returns from a power cut later"
 test "a device that was taken off an unplugged hub keeps the alert that it had" {
   with_server(() => {
     admin = lab.log_in("admin")
-    agent = calm_host.add(admin)
+    agent = sample_hosts.add_calm(admin)
     upload(agent, reset_of("d"), [on("root", 2, none, 8)])
-    calm_host.settle()
+    lab.settle()
     upload(agent, [], [on("root", 2, "b", 9), on("b", 1, none, 10)])
-    calm_host.pass(5m)
+    lab.pass(5m)
     upload(agent, reset_of("d", 2), [])
-    calm_host.settle()
+    lab.settle()
     expect lab.alerted(admin, "?show=all") == "phone b" and lab.alerted(admin) == "phone"
   })
 }
@@ -363,19 +339,24 @@ test "what an older build kept of such devices raises no alert, and a cut that's
   test_db.run(main.main, old_steps, settings: lab.first_admin, inserts: inserts, () => {
     admin = lab.log_in("admin")
     upload(lab.new_agent(admin, 1), reset_of("a"), [on("root", 1, "a", 2), on("root", 3, "c", 3)])
-    calm_host.settle()
+    lab.settle()
     expect lab.alerted(admin) == "cam"
   })
 }
 
 // For 20 minutes the hub "b" resets every 20 seconds, and its phone is back 10 seconds after each.
-data LongStorm { agent: TestClient, began: Moment, steps: Size = 0, sequence: Sequence = 6 }
+data LongStorm { agent: TestClient, began: Moment, steps: Size = 0, sequence: Sequence = 8 }
 
 fn LongStorm.new(agent: TestClient) -> LongStorm { LongStorm { agent, began: Clock.now() } }
 
 fn LongStorm.report(edit self, hub: Name, port: Port, device: Name, generation: Generation) {
   @sequence += 1
   expect lab.notify(@agent, [on(hub, port, device, @sequence, generation)]).status() == 200
+}
+
+fn LongStorm.report_c_and_probe(edit self, generation_of_a: Generation) {
+  @report("a", 2, "c", generation_of_a)
+  @report("c", 1, "probe", 0)
 }
 
 fn LongStorm.go_on_until(edit self, time: Duration) {
@@ -398,10 +379,10 @@ test "a hub that keeps resetting holds back another's alert for five minutes, ev
   set_time_limit(120s)
   with_server(() => {
     admin = lab.log_in("admin")
-    var storm = LongStorm(add_calm_host(admin))
+    var storm = LongStorm(sample_hosts.add_calm(admin))
     since = scenarios.checkpoint()
     _ = lab.reset(storm.agent, "a", 1)
-    storm.report("a", 2, "cam", 1)
+    storm.report_c_and_probe(1)
     storm.go_on_until(3m + 5s)
     if each(false, true) {
       kill()
@@ -424,9 +405,9 @@ test "in a long storm, each device's wait begins when it leaves" {
   set_time_limit(120s)
   with_server(() => {
     admin = lab.log_in("admin")
-    var storm = LongStorm(add_calm_host(admin))
+    var storm = LongStorm(sample_hosts.add_calm(admin))
     _ = lab.reset(storm.agent, "a", 1)
-    storm.report("a", 2, "cam", 1)
+    storm.report_c_and_probe(1)
     storm.go_on_until(4m)
     storm.report("a", 1, "disk", 1)
     storm.go_on_until(10m)
@@ -435,7 +416,7 @@ test "in a long storm, each device's wait begins when it leaves" {
     storm.go_on_until(14m + 59s)
     expect lab.alerted(admin, "?show=all") == ""
     storm.go_on_until(17m)
-    expect lab.alerted(admin, "?show=all") == "cam"
+    expect lab.alerted(admin, "?show=all") == "probe c"
   })
 }
 
@@ -443,13 +424,13 @@ test "in a long storm, a device that returns for a moment starts its wait again"
   set_time_limit(120s)
   with_server(() => {
     admin = lab.log_in("admin")
-    var storm = LongStorm(add_calm_host(admin))
+    var storm = LongStorm(sample_hosts.add_calm(admin))
     _ = lab.reset(storm.agent, "a", 1)
-    storm.report("a", 2, "cam", 1)
+    storm.report_c_and_probe(1)
     storm.go_on_until(4m + 45s)
     storm.report("a", 1, "disk", 1)
     _ = lab.reset(storm.agent, "a", 2)
-    storm.report("a", 2, "cam", 2)
+    storm.report_c_and_probe(2)
     storm.go_on_until(9m + 44s)
     expect lab.alerted(admin, "?show=all") == ""
     storm.go_on_until(11m + 45s)
@@ -461,15 +442,15 @@ test "in a long storm, the wait for what a power cut took begins when its hub is
   set_time_limit(120s)
   with_server(() => {
     admin = lab.log_in("admin")
-    agent = add_calm_host(admin)
-    _ = lab.notify(agent, [on("root", 1, none, 6)])
+    agent = sample_hosts.add_calm(admin)
+    _ = lab.notify(agent, [on("root", 1, none, 8)])
     wait(5m)
     var storm = LongStorm(agent)
     storm.go_on_until(10m)
     _ = lab.reset(agent, "a", 1)
     storm.report("root", 1, "a", 0)
     storm.go_on_until(13m)
-    storm.report("a", 2, "cam", 1)
+    storm.report_c_and_probe(1)
     storm.go_on_until(14m + 59s)
     expect lab.alerted(admin, "?show=all") == ""
     storm.go_on_until(17m)
@@ -501,7 +482,7 @@ test "a wait that began under a build without waits isn't started again" {
 test "a storm that settles while the server is down still gets its alert" {
   with_server(() => {
     admin = lab.log_in("admin")
-    _ = lab.reset(lab.add_bench(admin), "a", 1)
+    _ = lab.reset(sample_hosts.add_small(admin), "a", 1)
     kill()
     wait(1h)
     start([])
@@ -514,7 +495,7 @@ test "an upload that's sent again after a fault is recorded and alerted once" {
   set_time_limit(5m)
   with_server(() => {
     admin = lab.log_in("admin")
-    agent = lab.add_bench(admin)
+    agent = sample_hosts.add_small(admin)
     _ = simulate(() => lab.reset(agent, "a", 1))
     expect scenarios.becomes_true(2m, () => lab.reset(agent, "a", 1).end is :status(200))
     wait(62s)
@@ -528,7 +509,7 @@ test "a device that returns just as the storm settles is left with no open alert
   set_time_limit(5m)
   with_server(() => {
     admin = lab.log_in("admin")
-    agent = lab.add_bench(admin)
+    agent = sample_hosts.add_small(admin)
     _ = lab.reset(agent, "a", 1)
     wait(59_900ms)
     simulate(only: [], () => {

@@ -2,6 +2,7 @@ import keys { KeyChecks }
 import tasks
 import server/scenarios { TestClient, anonymous, as_user, start, wait }
 import ./lab { with_server }
+import ./sample_hosts
 
 with scenarios
 with Keys, KeyChecks = lab.database_keys()
@@ -50,7 +51,7 @@ fn add_admin(name: Str) -> TestClient {
 fn names(admin: TestClient) -> Text { lab.column(admin.get("/technicians"), "items", "name") }
 
 // Accounts are numbered from 0, in the order that they were added.
-fn id_of(admin: TestClient, number: Int) -> Text {
+fn account_id(admin: TestClient, number: Int) -> Text {
   admin.get("/technicians").text_at("items.{number}.id")
 }
 
@@ -58,8 +59,8 @@ test "a removed admin is shut out for good, and their keys and acknowledgments s
   with_server(() => {
     admin = lab.log_in("admin")
     sessions = [add_admin("bob"), lab.log_in("bob")]
-    (bob, bob_id) = (sessions[0], id_of(admin, 1))
-    _ = lab.reset(lab.add_bench(admin), "a", 1)
+    (bob, bob_id) = (sessions[0], account_id(admin, 1))
+    _ = lab.reset(sample_hosts.add_small(admin), "a", 1)
     key = lab.ask_for_key(bob, 1, "bob's password").text_at("key")
     wait(62s)
     expect bob.post("/alerts/1/acknowledge", "").status() == 200
@@ -85,15 +86,15 @@ test "removing an account takes another admin and their own password" {
   with_server(() => {
     admin = lab.log_in("admin")
     bob = add_admin("bob")
-    (cy, agent) = (lab.add_technician(admin, "cy"), lab.add_bench(admin))
-    (bob_id, cy_id) = (id_of(admin, 1), id_of(admin, 2))
+    (cy, agent) = (lab.add_technician(admin, "cy"), sample_hosts.add_small(admin))
+    (bob_id, cy_id) = (account_id(admin, 1), account_id(admin, 2))
 
     (refused, for_key) =
       (lab.remove(admin, bob_id, "a guess"), lab.ask_for_key(admin, 1, "a guess"))
     expect refused.status() == 403 and refused.text_at("code") == for_key.text_at("code")
     expect lab.remove(admin, bob_id, "bob's password").status() == 403
     expect admin.post("/technicians/{bob_id}/remove", "\{}").status() == 400
-    expect lab.remove(admin, id_of(admin, 0)).status() == 403
+    expect lab.remove(admin, account_id(admin, 0)).status() == 403
     expect lab.remove(cy, bob_id, "cy's password").status() == 403
     for client in [agent, anonymous()] { expect lab.remove(client, bob_id).status() == 401 }
     expect admin.delete("/technicians/{bob_id}").status() == 403
@@ -109,7 +110,7 @@ test "of two admins who remove each other at once, one remains" {
   set_time_limit(120s)
   with_server(() => {
     admins = [lab.log_in("admin"), add_admin("bob")]
-    (ids, all_names) = ([id_of(admins[0], 0), id_of(admins[0], 1)], ["admin", "bob"])
+    (ids, all_names) = ([account_id(admins[0], 0), account_id(admins[0], 1)], ["admin", "bob"])
     statuses = simulate(only: [], () => tasks.map_index(2, i => {
       lab.remove(admins[i], ids[1 - i], "{all_names[i]}'s password").status()
     }))

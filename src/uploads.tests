@@ -3,6 +3,7 @@ import tasks
 import server/scenarios { anonymous, kill, start }
 import server/test_db
 import ./lab { on, with_server }
+import ./sample_hosts
 
 with scenarios
 with Keys, KeyChecks = lab.database_keys()
@@ -10,7 +11,7 @@ with Keys, KeyChecks = lab.database_keys()
 test "an upload builds the tree, which outlasts a restart" {
   with_server(() => {
     admin = lab.log_in("admin")
-    _ = lab.add_bench(admin)
+    _ = sample_hosts.add_small(admin)
     kill()
     start([])
     shown = admin.get("/hosts/1/tree")
@@ -24,7 +25,7 @@ test "an upload builds the tree, which outlasts a restart" {
 test "each message has its own outcome, and a stale one isn't applied" {
   with_server(() => {
     admin = lab.log_in("admin")
-    agent = lab.add_bench(admin)
+    agent = sample_hosts.add_small(admin)
     expect lab.reset(agent, "a", 1).json_at("resets") == `["applied"]`
     receipt = lab.notify(agent, [
       on("a", 1, "disk", 99),
@@ -42,7 +43,7 @@ test "each message has its own outcome, and a stale one isn't applied" {
 test "a malformed upload is refused whole" {
   with_server(() => {
     admin = lab.log_in("admin")
-    agent = lab.add_bench(admin)
+    agent = sample_hosts.add_small(admin)
     good = `{"hub":"a","port":2,"device":"camera","sequence":9,"parent_generation":0}`
     for bad in [
       good.replace(`"port":2`, `"port":0`),
@@ -62,7 +63,7 @@ test "a malformed upload is refused whole" {
 test "only agents upload, each to its own host, and only technicians see a tree" {
   with_server(() => {
     admin = lab.log_in("admin")
-    (first, _) = (lab.add_bench(admin), lab.add_bench(admin, "bench-2"))
+    (first, _) = (sample_hosts.add_small(admin), sample_hosts.add_small(admin, "bench-2"))
     expect lab.reset(first, "root", 1).status() == 200
     expect lab.devices(admin, 1) == "root" and lab.devices(admin, 2) == "root a disk mouse"
     for client in [admin, anonymous()] { expect lab.reset(client, "root", 2).status() == 401 }
@@ -73,7 +74,7 @@ test "only agents upload, each to its own host, and only technicians see a tree"
 test "uploads that race each other are all kept" {
   with_server(() => {
     admin = lab.log_in("admin")
-    agent = lab.add_bench(admin)
+    agent = sample_hosts.add_small(admin)
     news = [
       on("a", 1, "camera", 4, generation: 1),
       on("a", 2, "phone", 5, generation: 1),
@@ -89,7 +90,7 @@ test "uploads that race each other are all kept" {
 
 test "a host remembers only so many of the devices that resets have taken" {
   with_server(() => {
-    agent = lab.add_bench(lab.log_in("admin"))
+    agent = sample_hosts.add_small(lab.log_in("admin"))
     for generation in 0..2 {
       news = List.filled_by(600, i => {
         sequence = 10 + 600 * generation + i
@@ -106,7 +107,7 @@ test "a host remembers only so many of the devices that resets have taken" {
 
 test "a host remembers only so many of the devices that have left their ports" {
   with_server(() => {
-    agent = lab.add_bench(lab.log_in("admin"))
+    agent = sample_hosts.add_small(lab.log_in("admin"))
     for first in [10, 610] {
       news = List.filled_by(600, i => on("a", 2, "device {first + i}", first + i))
       expect lab.notify(agent, news).status() == 200
@@ -121,7 +122,7 @@ test "a host remembers only so many of the devices that have left their ports" {
 test "a large host takes only so many resets at once, and a repeated one doesn't count" {
   with_server(() => {
     admin = lab.log_in("admin")
-    agent = lab.add_bench(admin)
+    agent = sample_hosts.add_small(admin)
     for first in [0, 831] {
       news = List.filled_by(831, i => on("hub {first + i}", 1, "device {first + i}", 9 + first + i))
       expect lab.notify(agent, news).status() == 200
