@@ -164,7 +164,9 @@ test "a power cut of any length leaves one alert for each device that it took, a
   })
 }
 
-test "a power cut leaves those alerts whichever ports are reported empty first" (seed: Seed) {
+test "a power cut leaves one alert for each device it took, whichever port is reported first" (
+  seed: Seed,
+) {
   set_time_limit(5m)
   check_power_cut(seed, (agent, real, rng) => {
     told = real.sent.size

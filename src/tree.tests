@@ -47,7 +47,7 @@ test "a device that has moved doesn't return to its first port when the second r
   expect drawn(topology) == "root.1=a"
 }
 
-test "nor does it return when the news of its first port arrives late, or again" {
+test "a device that has moved doesn't return to its first port on late or repeated news of that" {
   (first, second) = (on("a", 1, "disk", 3), on("b", 1, "disk", 5))
   var topology = after([on("root", 1, "a", 1), on("root", 2, "b", 2), second])
   if each(true, false) { topology.hear([first]) }
