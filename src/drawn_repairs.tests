@@ -4,7 +4,7 @@ import json
 import keys { KeyChecks }
 import random
 import server/scenarios { TestClient, wait }
-import ./bench { Bench }
+import ./real_hubs { RealHubs }
 import ./drawn_storms { Place }
 import ./lab
 
@@ -155,14 +155,14 @@ fn Model.check(self, admin: TestClient) {
 }
 
 // Trees are deep, and a hub is likelier to come back than its devices.
-fn Bench.break_or_mend(edit self, edit rng: random.Rng) {
-  hub = 1 + rng.below(bench.hub_count - 1)
+fn RealHubs.break_or_mend(edit self, edit rng: random.Rng) {
+  hub = 1 + rng.below(real_hubs.hub_count - 1)
   match rng.below(8) {
     0 | 1 => @reset(rng.below(2) * hub)
     2 => @unplug(hub)
     3 => @plug_some(edit rng, 4)
     4 => @plug_some(edit rng, 60)
-    else => @plug(hub, rng.below(hub), 1 + rng.below(bench.port_count))
+    else => @plug(hub, rng.below(hub), 1 + rng.below(real_hubs.port_count))
   }
 }
 
@@ -202,15 +202,14 @@ fn play(seed: Seed, has_clearings: Bool) {
   lab.with_settle_time(1s, () => {
     admin = lab.log_in("admin")
     agent = drawn_storms.add_host(admin, "bench-1")
-    var rng = random.new(u64(seed)), real = Bench { agent: :reports_every_reset }, model = Model {}
-    var told = 0, starts = List<Moment>()
-    for hub in 1..bench.hub_count { real.plug(hub, hub - 1, 1) }
+    var rng = random.new(u64(seed)), real = RealHubs {}, model = Model {}
+    var starts = List<Moment>()
+    for hub in 1..real_hubs.hub_count { real.plug(hub, hub - 1, 1) }
     real.plug_some(edit rng, 60)
     for round in 0..40 {
       starts.push(Clock.now())
       wait(10ms)
-      drawn_storms.upload(agent, real.sent[told..])
-      told = real.sent.size
+      drawn_storms.upload(agent, real.take_news())
       model.see_tree(drawn_storms.tree_of(admin, 1))
       wait(3s)
       model.see_new_alerts(admin)
@@ -253,11 +252,11 @@ test "clearing never changes the listed repairs, in whatever order alerts are ac
   lab.with_settle_time(1s, () => {
     admin = lab.log_in("admin")
     agent = drawn_storms.add_host(admin, "bench-1")
-    var rng = random.new(u64(seed)), real = Bench { agent: :reports_every_reset }
+    var rng = random.new(u64(seed)), real = RealHubs {}
     real.plug_some(edit rng, 100)
-    drawn_storms.upload(agent, real.sent)
+    drawn_storms.upload(agent, real.take_news())
     real.reset(0)
-    drawn_storms.upload(agent, real.sent)
+    drawn_storms.upload(agent, real.take_news_with_repeats())
     wait(3s)
     if seed % 2 == 0 { expect admin.post("/hosts/1/retire", "").status() == 200 }
 

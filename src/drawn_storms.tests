@@ -4,7 +4,7 @@ import keys { KeyChecks }
 import random
 import server/scenarios { TestClient, kill, start, wait }
 import server/test_db
-import ./bench { Bench, Message }
+import ./real_hubs { RealHubs, Message }
 import ./lab
 import ./messages { Generation, Notification, Reset }
 
@@ -25,7 +25,7 @@ type Seed = Int where 0 <= it < 24
 
 pub fn add_host(admin: TestClient, name: Str) -> TestClient {
   agent = lab.add_host(admin, name)
-  hubs = json.object().put("hubs", bench.declarations()).finish()
+  hubs = json.object().put("hubs", real_hubs.declarations()).finish()
   expect agent.post("/uploads", hubs).status() == 200
   agent
 }
@@ -88,18 +88,19 @@ test "a storm leaves one open alert for each device that it took, and none for t
   lab.with_settle_time(settle_time, () => {
     admin = lab.log_in("admin")
     agent = add_host(admin, "bench-1")
-    var rng = random.new(u64(seed)), real = Bench { agent: :reports_every_reset }
+    var rng = random.new(u64(seed)), real = RealHubs {}
     for _ in 0..30 { real.act(edit rng) }
-    upload(agent, real.sent)
+    upload(agent, real.take_news())
     for _ in 0..4 {
       wait(tick * 3)
-      (before, told, earlier) = (copy real, real.sent.size, alerts_of(admin, 1))
-      real.reset(rng.below(2) * rng.below(bench.hub_count))
+      (before, earlier) = (copy real, alerts_of(admin, 1))
+      real.reset(rng.below(2) * rng.below(real_hubs.hub_count))
       for _ in 0..rng.below(40) { real.act(edit rng) }
-      is_storm = real.sent[told..].any(message => message is :reset(_))
+      news = real.take_news()
+      is_storm = news.any(message => message is :reset(_))
 
       // The news arrives in any order, but all of it within the settle time.
-      arrivals = bench.jumbled(edit rng, real.sent[told..])
+      arrivals = real_hubs.jumbled(edit rng, news)
       for part in arrivals.chunks(1 + arrivals.size / 8) {
         upload(agent, part)
         wait(1s)
@@ -107,7 +108,7 @@ test "a storm leaves one open alert for each device that it took, and none for t
 
       wait(tick * 3)
       alerts = alerts_of(admin, 1)
-      for device in 1..bench.device_count {
+      for device in 1..real_hubs.device_count {
         raised = alerts[earlier.size..].count(alert => alert.device == "{device}")
         open = alerts.count(alert => alert.device == "{device}" and alert.is_open())
         if real.is_live(device) {
@@ -120,29 +121,28 @@ test "a storm leaves one open alert for each device that it took, and none for t
       }
 
       shown = tree_of(admin, 1)
-      for part in bench.jumbled(edit rng, real.sent).chunks(40) { upload(agent, part) }
+      for part in real_hubs.jumbled(edit rng, real.sent).chunks(40) { upload(agent, part) }
       expect alerts_of(admin, 1) == alerts and tree_of(admin, 1) == shown
     }
   })
 }
 
 // Hub 1 loses its power, with most of the devices below it, and comes back with some of them.
-fn check_power_cut(seed: Seed, report_cut: fn(TestClient, edit Bench, edit random.Rng)) {
+fn check_power_cut(seed: Seed, report_cut: fn(TestClient, edit RealHubs, edit random.Rng)) {
   lab.with_settle_time(settle_time, () => {
     admin = lab.log_in("admin")
     agent = add_host(admin, "bench-1")
-    var rng = random.new(u64(seed)), real = Bench { agent: :reports_every_reset }
+    var rng = random.new(u64(seed)), real = RealHubs {}
     real.plug(1, 0, 1)
     real.plug_some(edit rng, 100)
     before = copy real
-    upload(agent, real.sent)
+    upload(agent, real.take_news())
     report_cut(agent, edit real, edit rng)
     wait(tick * rng.below(10))
 
-    told = real.sent.size
     real.power_up(1, before.plugged[1])
     real.plug_some(edit rng, rng.below(20))
-    for part in bench.jumbled(edit rng, real.sent[told..]).chunks(1 + rng.below(3)) {
+    for part in real_hubs.jumbled(edit rng, real.take_news()).chunks(1 + rng.below(3)) {
       upload(agent, part)
     }
 
@@ -158,9 +158,8 @@ test "a power cut of any length leaves one alert for each device that it took, a
 ) {
   set_time_limit(5m)
   check_power_cut(seed, (agent, real, _) => {
-    told = real.sent.size
     real.unplug(1)
-    upload(agent, real.sent[told..])
+    upload(agent, real.take_news())
   })
 }
 
@@ -169,14 +168,13 @@ test "a power cut leaves one alert for each device it took, whichever port is re
 ) {
   set_time_limit(5m)
   check_power_cut(seed, (agent, real, rng) => {
-    told = real.sent.size
     var below = real.plugged.keys().filter(device => real.is_below(device, 1))
     rng.shuffle(edit below)
     for device in below { real.unplug(device) }
     real.unplug(1)
 
     // The news arrives in any order, but all of it within the settle time.
-    arrivals = bench.jumbled(edit rng, real.sent[told..])
+    arrivals = real_hubs.jumbled(edit rng, real.take_news())
     for part in arrivals.chunks(1 + arrivals.size / 10) {
       upload(agent, part)
       wait(1s)
@@ -196,16 +194,16 @@ test "a storm that never ends leaves one alert for each device that it took, and
   lab.with_settle_time(settle_time, () => {
     admin = lab.log_in("admin")
     agent = add_host(admin, "bench-1")
-    var rng = random.new(u64(seed)), real = Bench { agent: :reports_every_reset }
+    var rng = random.new(u64(seed)), real = RealHubs {}
     real.plug_some(edit rng, 100)
     before = copy real
-    upload(agent, real.sent)
+    upload(agent, real.take_news())
     real.reset(0)
     real.plug_some(edit rng, rng.below(40))
     lost = before.plugged.keys().filter(device => not real.is_live(device))
 
     // All of the news arrives in time, and the faulty hub never stops.
-    arrivals = bench.jumbled(edit rng, real.sent[before.sent.size..])
+    arrivals = real_hubs.jumbled(edit rng, real.take_news())
     var generation = 0
     for part in arrivals.chunks(1 + arrivals.size / 5) {
       generation += 1
@@ -234,23 +232,23 @@ test "a power cut leaves one alert for each hub that it killed, and for all that
   lab.with_settle_time(settle_time, () => {
     admin = lab.log_in("admin")
     agent = add_host(admin, "bench-1")
-    var rng = random.new(u64(seed)), real = Bench { agent: :reports_every_reset }
+    var rng = random.new(u64(seed)), real = RealHubs {}
     for hub in 1..=2 { real.plug(hub, 0, hub) }
     real.plug_some(edit rng, 100)
-    upload(agent, real.sent)
+    upload(agent, real.take_news())
     if rng.below(2) == 0 {
       real.unplug(3)  // This is on purpose.
-      upload(agent, real.sent)
+      upload(agent, real.take_news_with_repeats())
       wait(tick * 3)
     }
 
     // The news arrives in any order, but all of it within the settle time.
     before = copy real
-    var hubs = real.plugged.keys().filter(it => it < bench.hub_count and real.is_live(it))
+    var hubs = real.plugged.keys().filter(it => it < real_hubs.hub_count and real.is_live(it))
     rng.shuffle(edit hubs)
     for hub in hubs {
       real.unplug(hub)
-      upload(agent, real.sent)
+      upload(agent, real.take_news_with_repeats())
       wait(1s * rng.below(3))
     }
 
@@ -260,9 +258,9 @@ test "a power cut leaves one alert for each hub that it killed, and for all that
     wait(tick * (3 + rng.below(10)))
     expect alerts_of(admin, 1).is_empty()
 
-    (told, survivor) = (real.sent.size, 1 + rng.below(2))
+    survivor = 1 + rng.below(2)
     real.power_up(survivor, before.plugged[survivor])
-    for part in bench.jumbled(edit rng, real.sent[told..]).chunks(1 + rng.below(3)) {
+    for part in real_hubs.jumbled(edit rng, real.take_news()).chunks(1 + rng.below(3)) {
       upload(agent, part)
     }
 
@@ -274,7 +272,7 @@ test "a power cut leaves one alert for each hub that it killed, and for all that
 }
 
 // Unplugs each device that's below an unplugged hub, one time in three.
-fn Bench.take_some_away(edit self, edit rng: random.Rng) {
+fn RealHubs.take_some_away(edit self, edit rng: random.Rng) {
   for device in @plugged.keys() {
     if not @is_live(device) and rng.below(3) == 0 { @unplug(device) }
   }
@@ -287,27 +285,26 @@ test "a device that a storm took has an open alert until it's back, however its 
   lab.with_settle_time(settle_time, () => {
     admin = lab.log_in("admin")
     agent = add_host(admin, "bench-1")
-    var rng = random.new(u64(seed)), real = Bench { agent: :reports_every_reset }
+    var rng = random.new(u64(seed)), real = RealHubs {}
     real.plug(1, 0, 1)
     real.plug_some(edit rng, 100)
-    upload(agent, real.sent)
+    upload(agent, real.take_news())
     var missing = real.plugged.keys().filter(device => real.is_below(device, 1))
     real.unplug(1)
-    upload(agent, real.sent + [faulty_reset(1)])
+    upload(agent, real.take_news_with_repeats() + [faulty_reset(1)])
     wait(tick * 3)
     if rng.below(2) == 0 {
       expect admin.post("/repairs/1/acknowledge", "").status() == 200
     }
 
     for _ in 0..4 {
-      told = real.sent.size
       real.take_some_away(edit rng)
-      for port in [1 + rng.below(bench.port_count), 1] { real.plug(1, 0, port) }
-      real.plug(1 + rng.below(bench.hub_count - 1), 0, 1 + rng.below(bench.port_count))
+      for port in [1 + rng.below(real_hubs.port_count), 1] { real.plug(1, 0, port) }
+      real.plug(1 + rng.below(real_hubs.hub_count - 1), 0, 1 + rng.below(real_hubs.port_count))
 
       // The hub's own news is first, and the rest may take any time.
-      news = real.sent[told..]
-      for message in news.first_items(1) + bench.jumbled(edit rng, news) {
+      news = real.take_news()
+      for message in news.first_items(1) + real_hubs.jumbled(edit rng, news) {
         upload(agent, [message])
         wait(10ms + tick * 4 * (rng.below(4) / 3))
         if rng.below(8) == 0 { expect lab.clear(admin, 1, "{Clock.now()}").status() == 200 }
@@ -318,9 +315,8 @@ test "a device that a storm took has an open alert until it's back, however its 
       expect alerts_of(admin, 1, "open").map(alert => alert.device).sorted()
         == missing.map(device => "{device}").sorted()
 
-      told_again = real.sent.size
-      real.unplug(1 + rng.below(bench.hub_count - 1))
-      upload(agent, real.sent[told_again..])
+      real.unplug(1 + rng.below(real_hubs.hub_count - 1))
+      upload(agent, real.take_news())
     }
   })
 }
@@ -330,29 +326,32 @@ test "a storm raises no alert for what was unplugged on purpose before it" (seed
   lab.with_settle_time(settle_time, () => {
     admin = lab.log_in("admin")
     agent = add_host(admin, "bench-1")
-    var rng = random.new(u64(seed)), real = Bench { agent: :reports_every_reset }
+    var rng = random.new(u64(seed)), real = RealHubs {}
     real.plug_some(edit rng, 100)
-    upload(agent, real.sent)
+    upload(agent, real.take_news())
     for _ in 0..4 {
-      hub = rng.choice(real.plugged.keys().filter(it => it < bench.hub_count and real.is_live(it)))
-        else break
-      (told, (parent, port)) = (real.sent.size, real.plugged[hub])
+      hub = rng.choice(
+        real.plugged.keys().filter(it => it < real_hubs.hub_count and real.is_live(it))
+      ) else break
+      (parent, port) = real.plugged[hub]
       real.unplug(hub)
-      upload(agent, real.sent[told..])
+      unplugging = real.take_news()
+      upload(agent, unplugging)
       wait(tick * rng.below(5))
 
       real.take_some_away(edit rng)
       real.plug(hub, parent, port)
-      for part in bench.jumbled(edit rng, real.sent[told..]).chunks(1 + rng.below(12)) {
+      news = unplugging + real.take_news()
+      for part in real_hubs.jumbled(edit rng, news).chunks(1 + rng.below(12)) {
         upload(agent, part)
       }
 
       wait(tick * 3)
     }
 
-    (before, told) = (copy real, real.sent.size)
-    real.reset(rng.below(bench.hub_count))
-    upload(agent, real.sent[told..] + [faulty_reset(1)])
+    before = copy real
+    real.reset(rng.below(real_hubs.hub_count))
+    upload(agent, real.take_news() + [faulty_reset(1)])
     wait(tick * 3)
     lost =
       before.plugged.keys().filter(device => before.is_live(device) and not real.is_live(device))
@@ -389,7 +388,7 @@ data Departure {
 data Return { left_at: Int, back_at: Int }
 
 fn is_hub(device: Str) -> Bool {
-  bench.declarations().any(declaration => declaration.hub == device)
+  real_hubs.declarations().any(declaration => declaration.hub == device)
 }
 
 fn Watch.see(edit self, now: Int, sent: [Message], shown: Map<Text, Place>) {
@@ -533,7 +532,7 @@ fn Watch.is_due(self, device: Text) -> Bool {
 data Host {
   id: Int,
   agent: TestClient,
-  real: Bench = Bench { agent: :reports_every_reset },
+  real: RealHubs = RealHubs {},
   on_the_way: List<Message> = [],
   delivered: List<Message> = [],
   watch: Watch = Watch {},
@@ -548,12 +547,11 @@ fn Host.deliver(edit self, admin: TestClient, now: Int, sent: [Message]) {
 }
 
 // What happens to a host's real hubs in one tick.
-type Events = fn(edit Bench, edit random.Rng)
+type Events = fn(edit RealHubs, edit random.Rng)
 
 fn Host.play_tick(edit self, edit rng: random.Rng, admin: TestClient, now: Int, events: Events) {
-  told = @real.sent.size
   events(edit @real, edit rng)
-  @on_the_way.extend(bench.jumbled(edit rng, @real.sent[told..]))
+  @on_the_way.extend(real_hubs.jumbled(edit rng, @real.take_news()))
   rng.shuffle(edit @on_the_way)
   for _ in 0..rng.below(3) {
     sent = @on_the_way.split_off(rng.below(1 + @on_the_way.size / 2))
@@ -628,19 +626,19 @@ test "alerts open and close as the rules say, whenever the news arrives" (seed: 
 }
 
 // Unplugs one of the deepest devices, or a hub with all that's on it.
-fn Bench.cut(edit self, edit rng: random.Rng) {
+fn RealHubs.cut(edit self, edit rng: random.Rng) {
   live = @plugged.keys().filter(device => @is_live(device))
   deepest = live.max_by(device => live.count(hub => @is_below(device, hub))) else return
   @unplug(if rng.below(3) > 0 { deepest } else { live[rng.below(live.size)] })
 }
 
 // Trees are taken apart from the bottom, and a hub is likelier to come back than its devices.
-fn Bench.come_and_go(edit self, edit rng: random.Rng) {
+fn RealHubs.come_and_go(edit self, edit rng: random.Rng) {
   if @sent.is_empty() { return @plug_some(edit rng, 100) }
   match rng.below(16) {
-    0 => @reset(rng.below(bench.hub_count))
+    0 => @reset(rng.below(real_hubs.hub_count))
     1 => @plug_some(edit rng, 12)
-    2..=5 => @plug(1 + rng.below(bench.hub_count - 1), 0, 1 + rng.below(bench.port_count))
+    2..=5 => @plug(1 + rng.below(real_hubs.hub_count - 1), 0, 1 + rng.below(real_hubs.port_count))
     6..=12 => @cut(edit rng)
     else => {}
   }
