@@ -4,15 +4,12 @@ import json
 import keys { KeyChecks }
 import random
 import server/scenarios { TestClient, wait }
-import ./real_hubs { RealHubs }
-import ./drawn_storms { Place }
+import ./drawn_lab { Place, Seed, place_in, send, tree_of, with_real_hubs }
 import ./lab
+import ./real_hubs { RealHubs }
 
 with scenarios
 with Keys, KeyChecks = lab.database_keys()
-
-// A run takes a few seconds. Widen this for a longer search.
-type Seed = Int where 0 <= it < 24
 
 type State = open | set_aside(Int) | closed | returned
 
@@ -88,7 +85,7 @@ fn Model.see_new_alerts(edit self, admin: TestClient) {
     (id, device) = (item.at("id").int(), item.at("device").text())
     if @alerts.any(alert => alert.id == id) { continue }
     expect id > @last_id and not @missing().any(alert => alert.device == device)
-    new.push(Alert { id, device, place: drawn_storms.place_in(item), state: :open })
+    new.push(Alert { id, device, place: place_in(item), state: :open })
   }
 
   @alerts = new + @alerts
@@ -136,7 +133,7 @@ fn listed_repairs(admin: TestClient) -> List<Repair> {
   var repairs = List<Repair>()
   for item in json.parse(admin.get("/repairs").body).at("items").items() {
     var path = List<Place>()
-    for step in item.at("path").items() { path.push(drawn_storms.place_in(step)) }
+    for step in item.at("path").items() { path.push(place_in(step)) }
     repairs.push(Repair { id: item.at("id").int(), open: item.at("open").int(), path })
   }
 
@@ -199,18 +196,15 @@ fn Model.clear_on(edit self, admin: TestClient, round: Int, began_at: Moment) {
 }
 
 fn play(seed: Seed, has_clearings: Bool) {
-  lab.with_settle_time(1s, () => {
-    admin = lab.log_in("admin")
-    agent = drawn_storms.add_host(admin, "bench-1")
-    var rng = random.new(u64(seed)), real = RealHubs {}, model = Model {}
-    var starts = List<Moment>()
+  with_real_hubs(seed, settles_after: 1s, (admin, agent, real, rng) => {
+    var model = Model {}, starts = List<Moment>()
     for hub in 1..real_hubs.hub_count { real.plug(hub, hub - 1, 1) }
     real.plug_some(edit rng, 60)
     for round in 0..40 {
       starts.push(Clock.now())
       wait(10ms)
-      drawn_storms.upload(agent, real.take_news())
-      model.see_tree(drawn_storms.tree_of(admin, 1))
+      send(agent, real.take_news())
+      model.see_tree(tree_of(admin, 1))
       wait(3s)
       model.see_new_alerts(admin)
       model.note_closings(round)
@@ -249,14 +243,11 @@ test "clearing never changes the listed repairs, in whatever order alerts are ac
   seed: Seed,
 ) {
   set_time_limit(5m)
-  lab.with_settle_time(1s, () => {
-    admin = lab.log_in("admin")
-    agent = drawn_storms.add_host(admin, "bench-1")
-    var rng = random.new(u64(seed)), real = RealHubs {}
+  with_real_hubs(seed, settles_after: 1s, (admin, agent, real, rng) => {
     real.plug_some(edit rng, 100)
-    drawn_storms.upload(agent, real.take_news())
+    send(agent, real.take_news())
     real.reset(0)
-    drawn_storms.upload(agent, real.take_news_with_repeats())
+    send(agent, real.take_news_with_repeats())
     wait(3s)
     if seed % 2 == 0 { expect admin.post("/hosts/1/retire", "").status() == 200 }
 
