@@ -4,17 +4,19 @@
 #
 #     DATA=$(mktemp -d) PORT=8080 PROGRAM=tmp/main kit/bin/with-database slow/stalls.py
 import contextlib
+import os
 import pathlib
+import subprocess
 import sys
 import threading
 import time
 from concurrent.futures import ThreadPoolExecutor
 
+TESTS = pathlib.Path(__file__).resolve().parent.parent / "test"
+
 sys.dont_write_bytecode = True
-sys.path.insert(0, str(pathlib.Path(__file__).resolve().parent.parent / "test"))
-from clearing import run_clearing
-from load import PORTS, add_host, call, ok, on, open_alerts, run_all, send_in_parts, timed, tree, two_servers, wait_until
-from repairs import LONGEST_CHAIN, break_chain, has_alerts, run_repairs
+sys.path.insert(0, str(TESTS))
+from lab import LONGEST_CHAIN, PORTS, add_broken_chain, add_tree, call, chain, has_alerts, numbered, ok, on, open_alerts, send_all, send_in_parts, timed, tree, two_servers, wait_until
 
 
 @contextlib.contextmanager
@@ -36,16 +38,21 @@ def staying_healthy():
         watching.result()
 
 
+def run_script(admin, name):
+    """Runs one of the scripts in test/ against these servers."""
+    subprocess.run([sys.executable, TESTS / name], env={**os.environ, "ADMIN_TOKEN": admin}, check=True)
+
+
+def filled(hubs, port_count):
+    """The links that put a device on each of these hubs' ports but the first."""
+    return [(hub, port, f"{i}.{port}".zfill(128)) for i, hub in enumerate(hubs) for port in range(2, port_count + 1)]
+
+
 def flickering_host(admin, hub_count, port_count, is_large):
     """Hubs in a chain, whose other ports are all in use, and a root that keeps resetting."""
-    host_id, key = add_host(admin, f"flickering-{hub_count}-{port_count}")
-    hubs = [f"{i:0128}" for i in range(hub_count)]
-    links = [(hub, 1, below) for hub, below in zip(hubs, hubs[1:])]
-    links += [(hub, port, f"{i}.{port}".zfill(128)) for i, hub in enumerate(hubs) for port in range(2, port_count + 1)]
-    ok("POST", "/uploads", key, {"hubs": [{"hub": hub, "ports": port_count, "is_root": hub == hubs[0]} for hub in hubs]})
-    news = [on(*link, 1 + i) for i, link in enumerate(links)]
-    for start in range(0, len(news), 1_000):
-        ok("POST", "/uploads", key, {"notifications": news[start : start + 1_000]})
+    hubs = LONGEST_CHAIN[:hub_count]
+    links = chain(hubs) + filled(hubs, port_count)
+    host_id, key = add_tree(admin, f"flickering-{hub_count}-{port_count}", hubs, port_count, links)
 
     flickers = [on(hubs[0], 1, hubs[1], 0, generation) for generation in range(1, 1_001)]
     if is_large:
@@ -57,21 +64,16 @@ def flickering_host(admin, hub_count, port_count, is_large):
 
 def endless_storm(admin):
     """A power cut takes the widest host's devices and then their hubs, and another hub keeps resetting."""
-    host_id, key = add_host(admin, "endless")
-    hubs = [f"{i:0128}" for i in range(39)]
-    links = [(hub, 1, below) for hub, below in zip(["root"] + hubs, hubs)]
-    links += [(hub, port, f"{i}.{port}".zfill(128)) for i, hub in enumerate(hubs) for port in range(2, 256)]
-    ok("POST", "/uploads", key, {"hubs": [{"hub": hub, "ports": 255, "is_root": hub == "root"} for hub in ["root"] + hubs]})
-    news = [on(*link, i) for i, link in enumerate(links)]
-    news += [on(hub, port, None, 20_000 + i) for i, (hub, port, _) in enumerate(links[-1_999:] + links[:1])]
-    for start in range(0, len(news), 1_000):
-        ok("POST", "/uploads", key, {"notifications": news[start : start + 1_000]})
+    hubs = LONGEST_CHAIN[:39]
+    links = chain(["root"] + hubs) + filled(hubs, 255)
+    host_id, key = add_tree(admin, "endless", ["root"] + hubs, 255, links)
+    send_all(key, numbered([(hub, port, None) for hub, port, _ in links[-1_999:] + links[:1]], 20_000))
 
     time.sleep(6)
     began = time.monotonic()
     ok("POST", "/uploads", key, {"notifications": [on("root", 1, hubs[0], 30_000, 1)]})
     generation = 0
-    while not ok("GET", f"/alerts?host_id={host_id}&limit=1", admin)["items"]:
+    while not has_alerts(admin, host_id):
         assert time.monotonic() - began < 35, "the alerts are late"
         generation += 1
         ok("POST", "/uploads", key, {"resets": [{"hub": "faulty", "generation": generation}]})
@@ -83,7 +85,7 @@ def endless_storm(admin):
 def crowd_of_technicians(admin):
     """They all list the repairs at once, and each path is on another full host."""
     with ThreadPoolExecutor(2) as pool:
-        hosts = list(pool.map(lambda i: break_chain(admin, f"full-{i}", LONGEST_CHAIN, len(LONGEST_CHAIN) - 2), range(30)))
+        hosts = list(pool.map(lambda i: add_broken_chain(admin, f"full-{i}", LONGEST_CHAIN, len(LONGEST_CHAIN) - 2), range(30)))
     wait_until(lambda: all(has_alerts(admin, host_id) for host_id, _ in hosts))
     with ThreadPoolExecutor(12) as pool:
         pages = list(pool.map(lambda _: ok("GET", "/repairs?limit=30", admin, None, PORTS[0]), range(12)))
@@ -91,11 +93,11 @@ def crowd_of_technicians(admin):
 
 
 with two_servers() as admin, staying_healthy():
-    run_all(admin)
+    run_script(admin, "load.py")
     timed("the widest host", lambda: flickering_host(admin, 39, 255, is_large=True))
     timed("1,000 hubs of 9 ports", lambda: flickering_host(admin, 1_000, 9, is_large=True))
     timed("the largest host with no limit on resets", lambda: flickering_host(admin, 667, 1, is_large=False))
     timed("a storm that never settles", lambda: endless_storm(admin))
-    run_repairs(admin)
-    run_clearing(admin)
+    run_script(admin, "repairs.py")
+    run_script(admin, "clearing.py")
     timed("12 lists of repairs on 30 full hosts", lambda: crowd_of_technicians(admin))

@@ -7,16 +7,13 @@ from concurrent.futures import ThreadPoolExecutor
 from datetime import datetime, timezone
 
 sys.dont_write_bytecode = True
-from load import PASSWORD, PORTS, add_host, ok, on, open_alerts, timed, tree, two_servers, wait_until
-from repairs import LONGEST_CHAIN, break_chain, has_alerts
+from lab import LONGEST_CHAIN, PASSWORD, PORTS, add_broken_chain, add_tree, chain, has_alerts, ok, on, open_alerts, timed, tree, two_servers, wait_until
 
 
 def clear(admin, host_id):
     """Clears the host up to now, and returns the two counts."""
     body = {"password": PASSWORD, "before": datetime.now(timezone.utc).isoformat()}
-    began = time.monotonic()
-    reply = timed("clearing", lambda: ok("POST", f"/hosts/{host_id}/clear", admin, body, PORTS[0]))
-    assert time.monotonic() - began < 10, "clearing took too long"
+    reply = timed("clearing", lambda: ok("POST", f"/hosts/{host_id}/clear", admin, body, PORTS[0]), limit=10)
     return reply["history"], reply["alerts"]
 
 
@@ -26,13 +23,11 @@ def history(admin, host_id):
 
 def add_long_history(admin):
     """The root and its 199 devices arrive, and a chain of 999 hubs comes or goes 200 times."""
-    host_id, key = add_host(admin, "long")
-    chain = [f"h{i}" for i in range(999)]
-    ok("POST", "/uploads", key, {"hubs": [{"hub": hub, "ports": 255, "is_root": hub == "root"} for hub in ["root"] + chain]})
-    ok("POST", "/uploads", key, {"notifications": [on("root", port, f"device{port}", port) for port in range(2, 201)]})
-    ok("POST", "/uploads", key, {"notifications": [on(chain[i - 1], 1, chain[i], 1_000 + i) for i in range(1, 999)]})
+    hubs = [f"h{i}" for i in range(999)]
+    links = [("root", port, f"device{port}") for port in range(2, 201)] + chain(hubs)
+    host_id, key = add_tree(admin, "long", ["root"] + hubs, 255, links)
     for i in range(200):
-        ok("POST", "/uploads", key, {"notifications": [on("root", 1, None if i % 2 else chain[0], 2_000 + i)]})
+        ok("POST", "/uploads", key, {"notifications": [on("root", 1, None if i % 2 else hubs[0], 2_000 + i)]})
     return host_id, key
 
 
@@ -49,7 +44,7 @@ def long_history(admin):
 
 def longest_repair(admin):
     names = LONGEST_CHAIN
-    host_id, key = break_chain(admin, "set-aside", names, 0)
+    host_id, key = add_broken_chain(admin, "set-aside", names, 0)
     wait_until(lambda: has_alerts(admin, host_id))
     [repair] = ok("GET", f"/repairs?host_id={host_id}", admin)["items"]
     ok("POST", f"/repairs/{repair['id']}/acknowledge", admin)
@@ -61,11 +56,6 @@ def longest_repair(admin):
     assert len(open_alerts(admin, f"host_id={host_id}")) == len(names) - 2
 
 
-def run_clearing(admin):
+with two_servers() as admin:
     long_history(admin)
     longest_repair(admin)
-
-
-if __name__ == "__main__":
-    with two_servers() as admin:
-        run_clearing(admin)

@@ -1,104 +1,23 @@
 #!/usr/bin/env python3
 # Runs two copies of the built server on one database, through a storm on every host at once, and
 # then through the largest uploads and the fullest host that the limits allow.
-import contextlib
-import http.client
-import json
-import os
 import random
-import subprocess
+import sys
 import time
 from concurrent.futures import ThreadPoolExecutor
 
-PORTS = [int(os.environ["PORT"]), int(os.environ["PORT"]) + 1]
-PASSWORD = "a password for this test"
-
-
-def call(method, path, token=None, body=None, port=None):
-    headers = {"Content-Type": "application/json"}
-    if token:
-        headers["Authorization"] = f"Bearer {token}"
-    connection = http.client.HTTPConnection("127.0.0.1", port or random.choice(PORTS), timeout=60)
-    connection.request(method, path, None if body is None else json.dumps(body), headers)
-    response = connection.getresponse()
-    reply = response.read()
-    connection.close()
-    return response.status, reply if path == "/healthz" else json.loads(reply)
-
-
-def ok(*arguments):
-    status, reply = call(*arguments)
-    assert status in (200, 201), (arguments[:2], status, reply)
-    return reply
-
-
-def wait_until(condition, seconds=60):
-    deadline = time.monotonic() + seconds
-    while not condition():
-        assert time.monotonic() < deadline, "timed out"
-        time.sleep(0.1)
-
-
-def is_up(port):
-    try:
-        return call("GET", "/hosts", port=port)[0] == 401
-    except ConnectionRefusedError:
-        return False
-
-
-def add_host(admin, name):
-    host_id = ok("POST", "/hosts", admin, {"name": name})["id"]
-    return host_id, ok("POST", f"/hosts/{host_id}/key", admin, {"password": PASSWORD})["key"]
-
-
-def on(hub, port, device, sequence, generation=0):
-    return {"hub": hub, "port": port, "device": device, "sequence": sequence, "parent_generation": generation}
-
-
-def tree(admin, host_id):
-    return ok("GET", f"/hosts/{host_id}/tree", admin)["devices"]
-
-
-def open_alerts(admin, query=""):
-    page = ok("GET", f"/alerts?{query}", admin)
-    found = page["items"]
-    while "next" in page:
-        page = ok("GET", f"/alerts?{query}&after={page['next']}", admin)
-        found += page["items"]
-    return found
-
-
-def timed(name, work):
-    began = time.monotonic()
-    result = work()
-    print(f"{name}: {time.monotonic() - began:.2f} s", flush=True)
-    return result
-
-
-def send_in_parts(key, kind, messages):
-    """A large host refuses them at once, and takes them 100 at a time."""
-    status, reply = call("POST", "/uploads", key, {kind: messages})
-    assert (status, reply.get("code")) == (413, "too_many_resets"), (status, reply)
-    for start in range(0, len(messages), 100):
-        ok("POST", "/uploads", key, {kind: messages[start : start + 100]})
-
-
-def chain_of_hubs(generation):
-    """Five hubs, each with six devices, and the next hub on port 7."""
-    links = []
-    for level in range(5):
-        links += [(f"hub{level}", port, f"device{level}.{port}") for port in range(1, 7)]
-        links += [(f"hub{level}", 7, f"hub{level + 1}")] if level < 4 else []
-    return [on(*link, 100 * generation + i, generation) for i, link in enumerate(links)]
+sys.dont_write_bytecode = True
+from lab import LONGEST_CHAIN, add_tree, call, chain, numbered, ok, on, open_alerts, send_in_parts, timed, tree, two_servers, wait_until
 
 
 def storm_everywhere(admin):
-    hosts = [add_host(admin, f"bench-{i}") for i in range(30)]
-    hubs = [{"hub": f"hub{level}", "ports": 7, "is_root": level == 0} for level in range(5)]
-    for _, key in hosts:
-        ok("POST", "/uploads", key, {"hubs": hubs, "notifications": chain_of_hubs(0)})
+    """Each host has a chain of five hubs, with six devices on each."""
+    hubs = [f"hub{level}" for level in range(5)]
+    links = [(hub, port, f"device{level}.{port}") for level, hub in enumerate(hubs) for port in range(1, 7)]
+    links = sorted(links + chain(hubs, 7))  # They're numbered from the top down.
+    hosts = [add_tree(admin, f"bench-{i}", hubs, 7, links) for i in range(30)]
 
-    news = [each for each in chain_of_hubs(1) + chain_of_hubs(2) if each["device"] != "device4.1"]
+    news = [each for each in numbered(links, 100, 1) + numbered(links, 200, 2) if each["device"] != "device4.1"]
     uploads = [(key, {"notifications": [each]}) for _, key in hosts for each in news]
     random.Random(1).shuffle(uploads)
     with ThreadPoolExecutor(32) as pool:
@@ -114,8 +33,7 @@ def storm_everywhere(admin):
 
 
 def crowd_on_one_host(admin):
-    host_id, key = add_host(admin, "crowded")
-    ok("POST", "/uploads", key, {"hubs": [{"hub": "root", "ports": 10, "is_root": True}]})
+    host_id, key = add_tree(admin, "crowded", ["root"], 10, [])
     news = [on("root", 1 + i % 10, f"device{i}", i, i // 100) for i in range(500)]
     with ThreadPoolExecutor(32) as pool:
         send = lambda each: ok("POST", "/uploads", key, {"notifications": [each]})
@@ -124,18 +42,8 @@ def crowd_on_one_host(admin):
 
 
 def fullest_host(admin):
-    """One chain of hubs with the longest names. Each takes three of the host's 20,000 rows."""
-    host_id, key = add_host(admin, "fullest")
-    names = [f"{i:0128}" for i in range(6_667)]
-
-    def chain(start, end):
-        return {
-            "hubs": [{"hub": names[i], "ports": 255, "is_root": i == 0} for i in range(start, end)],
-            "notifications": [on(names[i - 1], 255, names[i], i) for i in range(max(start, 1), end)],
-        }
-
-    for start in range(0, len(names), 500):
-        timed("1,000 messages", lambda: ok("POST", "/uploads", key, chain(start, min(start + 500, len(names)))))
+    names = LONGEST_CHAIN
+    host_id, key = timed("the longest chain", lambda: add_tree(admin, "fullest", names, 255, chain(names, 255)))
     assert [each["device"] for each in timed("tree", lambda: tree(admin, host_id))] == names
 
     status, reply = call("POST", "/uploads", key, {"notifications": [on(names[0], 1, "one too many", 7_000)]})
@@ -154,8 +62,7 @@ def fullest_host(admin):
 
 def passing_devices(admin, has_resets):
     """More devices pass through one port than a host has rows for."""
-    host_id, key = add_host(admin, f"busy-{has_resets}")
-    ok("POST", "/uploads", key, {"hubs": [{"hub": "root", "ports": 1, "is_root": True}]})
+    host_id, key = add_tree(admin, f"busy-{has_resets}", ["root"], 1, [])
     for start in range(0, 22_000, 1_000):
         news = [on("root", 1, f"device{i}", i, start if has_resets else 0) for i in range(start, start + 1_000)]
         ok("POST", "/uploads", key, {"notifications": news})
@@ -164,9 +71,7 @@ def passing_devices(admin, has_resets):
 
 def replugged_hub(admin, rounds):
     """A hub is unplugged on purpose with 250 devices, and comes back with others."""
-    host_id, key = add_host(admin, f"replugged-{rounds}")
-    hubs = [{"hub": hub, "ports": 250, "is_root": hub == "root"} for hub in ["root", "a", "b"]]
-    ok("POST", "/uploads", key, {"hubs": hubs, "notifications": [on("root", 2, "b", 1), on("b", 1, "phone", 2)]})
+    host_id, key = add_tree(admin, f"replugged-{rounds}", ["root", "a", "b"], 250, [("root", 2, "b"), ("b", 1, "phone")])
     for first in range(1_000, 1_000 * (rounds + 1), 1_000):
         ok("POST", "/uploads", key, {"notifications": [on("root", 1, None, first)]})
         news = [on("a", port, f"device{first + port}", first + 1 + port) for port in range(1, 251)]
@@ -179,29 +84,10 @@ def replugged_hub(admin, rounds):
     assert alerted == ["phone"], f"{len(alerted)} alerts"
 
 
-@contextlib.contextmanager
-def two_servers():
-    """Gives the admin's token."""
-    settings = {**os.environ, "ADMIN_NAME": "admin", "ADMIN_PASSWORD": PASSWORD, "SETTLE_TIME": "5s"}
-    servers = [subprocess.Popen([os.environ["PROGRAM"]], env={**settings, "PORT": str(port)}) for port in PORTS]
-    try:
-        wait_until(lambda: all(is_up(port) for port in PORTS))
-        yield ok("POST", "/login", None, {"name": "admin", "password": PASSWORD})["token"]
-    finally:
-        for server in servers:
-            server.terminate()
-            server.wait()
-
-
-def run_all(admin):
+with two_servers() as admin:
     storm_everywhere(admin)
     crowd_on_one_host(admin)
     fullest_host(admin)
     timed("22,000 devices on one port", lambda: passing_devices(admin, has_resets=True))
     timed("the same with no resets", lambda: passing_devices(admin, has_resets=False))
     timed("10,000 devices taken off a hub", lambda: replugged_hub(admin, 41))
-
-
-if __name__ == "__main__":
-    with two_servers() as admin:
-        run_all(admin)
