@@ -1,4 +1,4 @@
-// The limits that README.md gives, as they show to an agent or a technician.
+// The limits that README.md and NOTES.md give, as they show to an agent or a technician.
 import json
 import keys { KeyChecks }
 import server/scenarios
