@@ -26,8 +26,8 @@ pub fn follow(edit tx: Tx, host: HostAccess, made: [Change], known: Topology) {
   // This is first, or a reset or a hub's return would count what was unplugged on purpose long ago.
   if has_reset or not hubs.is_empty() { cuts.forget_unplugged(edit tx, host, settle_time) }
 
-  // Returns come before departures, or a device that's only leaving now would be taken for one
-  // that left in the same cut as a returning hub.
+  // Returns come before departures, or a hub that's only leaving now could be taken for one that
+  // left in the same cut as a returning hub.
   if not attached.is_empty() {
     ended = absences.end_by_return(edit tx, host, attached)
     alerted = alert_states.mark_returned(edit tx, host, attached)
