@@ -3,6 +3,7 @@ import server/access_test { Customer }
 import server/scenarios { anonymous, wait }
 import server/two_worlds
 import ./lab { on, with_server }
+import ./messages { Declaration }
 import ./sample_hosts
 
 with scenarios
@@ -50,5 +51,31 @@ test "strangers and other hosts' agents learn nothing of a host's devices" {
     _ = lab.notify(other, [on("a", 2, "prototype", 4), on("a", 2, "disk", 5, generation: 1)])
     _ = lab.reset(other, "a", 1)
     wait(62s)
+  })
+}
+
+test "no agent sees or closes an alert of another host's, and an admin does" {
+  with_server(() => {
+    admin = lab.log_in("admin")
+    (agent, other) = (lab.add_host(admin, "bench-1"), lab.add_host(admin, "bench-2"))
+    root = Declaration { hub: "root", ports: 4, is_root: true }
+    lab.declare(agent, [root], [on("root", 1, "disk", 1)])
+    lab.upload(agent, lab.reset_of("root"), [])
+    lab.settle()
+    open = admin.get("/alerts")
+    expect lab.column(open, "items", "id") == "1" and not open.contains("acknowledged_at")
+
+    lab.declare(other, [root], [on("root", 1, "disk", 1)])
+    expect admin.get("/alerts").body == open.body
+
+    for list in ["alerts", "repairs"] {
+      expect other.post("/{list}/1/acknowledge", "").status() == 401
+      expect admin.get("/alerts").body == open.body
+      expect agent.get("/{list}").status() == 401 and other.get("/{list}").status() == 401
+    }
+
+    closed = admin.post("/repairs/1/acknowledge", "")
+    expect closed.status() == 200 and closed.body == `{"acknowledged":1}`
+    expect admin.get("/alerts?show=all").contains("acknowledged_at")
   })
 }
