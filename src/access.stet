@@ -34,7 +34,16 @@ pub Admin is verbs.Caller<Text> {
 }
 
 // A host's agent. Only the routes under `for_agents` accept its key, and they accept nothing else.
-pub type Agent = SignedIn<Text>
+// `caller` has a Technician's type, so it has to stay private.
+pub check Agent { caller: SignedIn<Text> }
+
+pub Agent is verbs.Caller<Text> {
+  checks = []
+  never_refuses = true
+  fn admit(take by: SignedIn<Text>, _given: (), edit _tx: verbs.NoDatabase) -> Agent {
+    Agent { caller: by }
+  }
+}
 
 pub const for_agents: http.Options = http.Options { caller_kinds: ["device"] }
 
@@ -58,7 +67,7 @@ pub type HostAccess = owned.TenantOf<LabHost>
 
 // The key alone says which host this is. Revoking it then has to wait for `tx` to end.
 pub fn host_of_agent(edit tx: Tx, agent: Agent) -> HostAccess {
-  owned.any_tenant<LabHost>(api_keys_sql.lock_device(edit tx, agent))
+  owned.any_tenant<LabHost>(api_keys_sql.lock_device(edit tx, agent.caller))
 }
 
 // Fails with 404 if there's no such host.
