@@ -14,8 +14,8 @@ README.md explains the terms that these use.
 8. Every open alert is in exactly one listed repair, and acknowledging a repair closes nothing outside it.
 9. No alert stays set aside once its hub is back in the tree, even if the acknowledgement and the upload arrive together. Opening it again never gives its device a second alert.
 10. Nothing is cleared unless an admin asks, and gives their own password. Clearing takes nothing from its `before` or later, and nothing of another host's. It never changes the open alerts, the listed repairs or the tree, and an id is never used again.
-11. An agent changes only its own host's tree, and a retired host's key does nothing.
-12. Only a technician who is signed in sees trees, history, alerts or repairs.
+11. An agent changes only its own host, and a retired host's key does nothing.
+12. Only a technician who is signed in sees trees, history, alerts or repairs, or acknowledges an alert or a repair. Code that passes an agent as a technician doesn't build.
 13. At least one admin always remains.
 
 ## Other rules

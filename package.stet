@@ -21,5 +21,8 @@ limits src/main.stet
   // Only the route that takes an admin's password can clear anything.
   only src/clearing may use src/history.clear, src/alerts.clear
 
-  // An Agent has a Technician's type, so the agents' route mustn't be able to pass one as the other.
-  only src/access, src/alert_states, src/alerts, src/clearing, src/history, src/hosts, src/repairs, src/trees may use src/access.host_for_technician, src/access.all_hosts, src/access.all_alerts
+  // A handler under access.for_agents is given an agent even if it asks for a Technician. So each
+  // pub function that takes a Technician is kept from the modules that only serve uploads.
+  only src/access, src/alerts, src/clearing, src/history, src/hosts, src/repairs, src/trees may use src/access.host_for_technician, src/access.all_hosts
+  only src/alert_states, src/alerts, src/repairs may use src/access.all_alerts
+  only src/alerts, src/repairs may use src/alert_states.close_for_good, src/alert_states.close_repair
